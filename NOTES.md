@@ -1,0 +1,25 @@
+# Notes
+
+## Open questions
+SPEC.md is silent on these. Each says what the program does today.
+
+- **What is an answer?** Nearly any move loses to one that starts long before it. So an answer is a
+  move that starts on the same frame or later, and wins outright, from a distance at which the first
+  move would have hit a fighter who stood still. A trade, a dodge and a hit from outside that reach
+  aren't answers.
+- **What is a move's reach?** The starting distances at which it hits an opponent who stands still.
+  A gap is a miss with hits both nearer and farther, so a miss at point-blank range isn't one.
+- **What does a fighter do outside a move?** They stand in their stance, and can be struck there.
+  After the move they stand on the ground, as far forward or back as it took them.
+- **Do bodies block each other?** No. Distances start at 0, the stage has no walls, and fighters pass
+  through each other without turning around.
+
+## Rules that must always hold
+1. Every whole-pixel distance has exactly one outcome, for a given pairing and timing.
+2. That outcome is what I'd see by playing the two moves frame by frame from that distance. Only the
+   earliest contact decides it, and it's a trade just when both strike on that frame.
+3. Swapping the fighters and mirroring the stage swaps the winner and changes nothing else.
+4. Nobody is struck on a frame on which they're invulnerable.
+5. No relative start time is left out.
+6. Every gap in a move's reach is pointed out, however narrow, and nothing else is called a gap.
+7. A move is listed as having no answer just when it has none, and an answer that's offered works.
