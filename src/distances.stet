@@ -1,0 +1,67 @@
+// Sets of whole-pixel distances, kept as intervals.
+
+// Stands for the far end of an interval that has none. It's beyond anything that a move can reach.
+pub const endless = 1 << 62
+
+pub type Distance = Int where 0 <= it <= endless
+
+// The distances from `from` up to, but not including, `until`.
+pub data Span { from: Distance, until: Distance } where from < until
+
+// A yes-or-no fact about one distance, which stays the same up to, but not including, `until`.
+pub data Stretch { holds: Bool, until: Distance }
+
+pub type Distances { pub readonly spans: List<Span> = [] }
+  // The spans are in order, and none overlap or touch, so each is as long as it can be.
+  claim every j in 0..@spans.size {
+    every i in 0..j { @spans[i].until < @spans[j].from }
+  }
+
+pub Distances is Equal
+
+pub fn Distances.new() -> Distances {
+  claim result.spans.is_empty()
+
+  Distances {}
+}
+
+pub spec fn Distances.has(self, distance: Int) -> Bool {
+  any span in @spans { span.from <= distance < span.until }
+}
+
+// Adds a span that's beyond all the others.
+pub fn Distances.append(edit self, span: Span) {
+  proved require every earlier in @spans { earlier.until <= span.from }
+  claim every earlier in @spans { earlier.until <= span.until }
+  claim every d: Int {
+    @has(d) == ((old self).has(d) or span.from <= d < span.until)
+  }
+
+  if @spans.last() is some(last) and last.until == span.from {
+    @spans[@spans.size - 1] = Span { from: last.from, until: span.until }
+  } else {
+    @spans.push(span)
+  }
+}
+
+// Says whether the set has this distance, and where that next changes.
+pub fn Distances.stretch_from(self, distance: Distance) -> Stretch {
+  require distance < endless
+  claim result.until > distance
+  claim every d in distance..result.until { @has(d) == result.holds }
+
+  at = @spans.partition_point(span => span.until <= distance)
+  span = @spans.get(at) else return Stretch { holds: false, until: endless }
+  if distance < span.from { return Stretch { holds: false, until: span.from } }
+  Stretch { holds: true, until: span.until }
+}
+
+// Writes the set with both ends of each interval included, as in "0-39, 42, 60+".
+pub fn Distances.text(self) -> Text {
+  if @spans.is_empty() { "-" } else { @spans.map(span => span.text()).join(", ") }
+}
+
+fn Span.text(self) -> Text {
+  last = @until - 1
+  if @until == endless { "{@from}+" } else if last == @from { "{last}" } else { "{@from}-{last}" }
+}
