@@ -1,0 +1,108 @@
+// Who strikes whom on a single frame.
+//
+// The left fighter starts at 0 and faces right. The right one starts at the distance and faces
+// left.
+import ./distances { Distance, Stretch, endless }
+import ./moves { Pose, Rect }
+
+// Which fighter wins.
+pub type Outcome = left | right | trade | miss
+
+// An outcome at one distance, which stays the same up to, but not including, `until`.
+pub data Run { outcome: Outcome, until: Distance }
+
+// A box as it stands on the stage.
+pub spec data Placed { left: Int, right: Int, bottom: Int, top: Int }
+
+pub spec fn on_left(pose: Pose, box: Rect) -> Placed {
+  x = pose.x + box.x
+  y = pose.y + box.y
+  Placed { left: x, right: x + box.w, bottom: y, top: y + box.h }
+}
+
+pub spec fn on_right(pose: Pose, box: Rect, distance: Int) -> Placed {
+  x = distance - pose.x - box.x
+  y = pose.y + box.y
+  Placed { left: x - box.w, right: x, bottom: y, top: y + box.h }
+}
+
+// Boxes whose edges only touch share no pixel.
+pub spec fn share_a_pixel(a: Placed, b: Placed) -> Bool {
+  a.left < b.right and b.left < a.right and a.bottom < b.top and b.bottom < a.top
+}
+
+pub spec fn left_strikes(left: Pose, right: Pose, distance: Int) -> Bool {
+  any hit in left.hit {
+    any hurt in right.hurt {
+      share_a_pixel(on_left(left, hit), on_right(right, hurt, distance))
+    }
+  }
+}
+
+pub spec fn right_strikes(left: Pose, right: Pose, distance: Int) -> Bool {
+  any hit in right.hit {
+    any hurt in left.hurt {
+      share_a_pixel(on_right(right, hit, distance), on_left(left, hurt))
+    }
+  }
+}
+
+pub spec fn frame_outcome(left: Pose, right: Pose, distance: Int) -> Outcome {
+  if left_strikes(left, right, distance) {
+    if right_strikes(left, right, distance) { :trade } else { :left }
+  } else {
+    if right_strikes(left, right, distance) { :right } else { :miss }
+  }
+}
+
+// In a mirror, the right fighter's strike is the left one's.
+pub proof fn strikes_are_mirrored(left: Pose, right: Pose, distance: Int) {
+  claim right_strikes(left, right, distance) == left_strikes(right, left, distance)
+}
+
+// Says whether the attacker strikes from this distance, and how far out that's sure to stay so.
+fn strike_from(attacker: Pose, defender: Pose, distance: Distance) -> Stretch {
+  require distance < endless
+  claim result.until > distance
+  claim every d in distance..result.until { left_strikes(attacker, defender, d) == result.holds }
+
+  var until: Distance = endless
+  for hit in attacker.hit {
+    for hurt in defender.hurt {
+      rise = attacker.y + hit.y - defender.y - hurt.y
+      if rise >= hurt.h or -rise >= hit.h { continue }
+
+      // The boxes have passed each other at `behind`, and only touch at `apart`.
+      behind = attacker.x + hit.x + defender.x + hurt.x
+      apart = behind + hit.w + hurt.w
+      if distance <= behind {
+        until = min(until, behind + 1)
+      } else if distance < apart {
+        return Stretch { holds: true, until: apart }
+      }
+    }
+  }
+
+  Stretch { holds: false, until }
+}
+
+// Returns what this frame alone gives at a distance, and how far out that's sure to stay so.
+pub fn run_from(left: Pose, right: Pose, distance: Distance) -> Run {
+  require distance < endless
+  claim result.until > distance
+  claim every d in distance..result.until { frame_outcome(left, right, d) == result.outcome }
+
+  by_left = strike_from(left, right, distance)
+  by_right = strike_from(right, left, distance)
+  Run {
+    outcome: outcome_of(by_left.holds, by_right.holds),
+    until: min(by_left.until, by_right.until),
+  }
+}
+
+table outcome_of(left_lands: Bool, right_lands: Bool) -> Outcome {
+  true  | true  => :trade
+  true  | false => :left
+  false | true  => :right
+  false | false => :miss
+}
