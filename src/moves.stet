@@ -73,7 +73,13 @@ pub spec fn is_pose_for(pose: Pose, frames: [Frame], at: Int) -> Bool {
     and if frames[at].invulnerable { pose.hurt.is_empty() } else { pose.hurt == frames[at].hurt }
 }
 
-// Returns the pose on any frame, counting the move's first as 0.
+// The pose on any frame, counting the move's first as 0.
+pub spec fn Move.pose_on(self, frame: Int) -> Pose {
+  if 0 <= frame < @poses.size { @poses[frame] } else if frame < 0 { @before } else { @after }
+}
+
 pub fn Move.pose(self, frame: Int) -> read Pose {
+  claim result == @pose_on(frame)
+
   if frame < 0 { @before } else if frame < @poses.size { @poses[frame] } else { @after }
 }

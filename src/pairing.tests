@@ -1,0 +1,40 @@
+import ./moves { Frame, Rect }
+import ./samples { TinyMove, body, model, out_of_reach, punch }
+
+type TinyDelay = Int where -7 <= it <= 7
+
+fn Outcomes.summary(self) -> Text {
+  Outcome.all.map(outcome => "{outcome.name} {@of(outcome).text()}").join(" | ")
+}
+
+test "a quick move wins up close, and a long one further out" {
+  jab = punch("jab", 2, 30)
+  kick = punch("kick", 5, 60)
+  expect outcomes(jab, kick, 0).summary() == "left 0-39 | right 40-69 | trade - | miss 70+"
+  expect outcomes(jab, kick, -3).summary() == "left - | right 40-69 | trade 0-39 | miss 70+"
+  expect outcomes(jab, kick, -4).summary() == "left - | right 0-69 | trade - | miss 70+"
+}
+
+test "an invulnerable frame turns a trade into a win" {
+  fist = Rect { x: 0, y: 50, w: 20, h: 10 }
+  reversal = Move("reversal", [body], [Frame { hit: [fist], hurt: [body], invulnerable: true }])
+  expect outcomes(reversal, punch("jab", 0, 30), 0).summary()
+    == "left 0-29 | right - | trade - | miss 30+"
+}
+
+test "a billion pixels take no longer than ten" {
+  expect outcomes(punch("beam", 0, 1_000_000_000), punch("jab", 0, 30), 0).summary()
+    == "left 40-1000000009 | right - | trade 0-39 | miss 1000000010+"
+}
+
+test "each distance has the one outcome that playing it pixel by pixel gives" (
+  left: TinyMove,
+  right: TinyMove,
+  delay: TinyDelay,
+) {
+  found = outcomes(left.move(), right.move(), delay)
+  for distance in 0..=out_of_reach {
+    listed = Outcome.all.filter(outcome => found.of(outcome).stretch_from(distance).holds)
+    expect listed.map(outcome => outcome.name) == [model(left, right, delay, distance)]
+  }
+}

@@ -1,0 +1,91 @@
+// Moves for the tests, and a slow model that's written from the rules and shares no code with them.
+import ./moves { Frame, Move, Rect }
+
+pub const body = Rect { x: -10, y: 0, w: 20, h: 80 }
+
+// A move that waits for `startup` frames, and then strikes for one, out to `length` from its start.
+pub fn punch(name: Str, startup: Size, length: moves.Length) -> Move {
+  var frames = List.filled(startup, Frame { hurt: [body] })
+  frames.push(Frame { hit: [Rect { x: 0, y: 50, w: length, h: 10 }], hurt: [body] })
+  Move(name, [body], frames)
+}
+
+// Everything here is small, so that boxes often meet and contacts often tie.
+pub type Step = Int where -2 <= it <= 3
+pub type Side = Int where 1 <= it <= 3
+pub type Level = Int where 0 <= it <= 2
+pub data TinyRect { x: Step, y: Level, w: Side, h: Side }
+
+pub data TinyFrame {
+  hit: (TinyRect?, TinyRect?),
+  hurt: (TinyRect?, TinyRect?),
+  forward: Step,
+  up: Int where -1 <= it <= 1,
+  invulnerable: Bool,
+}
+
+pub type TinyFrames = List<TinyFrame> where it.size <= 5
+pub data TinyMove { stance: TinyRect, frames: TinyFrames }
+
+// No two tiny moves can meet from this far apart.
+pub const out_of_reach = 44
+
+fn rects(pair: (TinyRect?, TinyRect?)) -> List<Rect> {
+  [pair.0, pair.1].filter_map(box => box.map(it => Rect { x: it.x, y: it.y, w: it.w, h: it.h }))
+}
+
+pub fn TinyMove.move(self) -> Move {
+  frames = @frames.map(frame => Frame {
+    hit: rects(frame.hit),
+    hurt: rects(frame.hurt),
+    forward: frame.forward,
+    up: frame.up,
+    invulnerable: frame.invulnerable,
+  })
+
+  Move("tiny", rects((@stance, none)), frames)
+}
+
+// The pixels of the stage that strike, and those that can be struck.
+data Pixels { hit: List<(Int, Int)>, hurt: List<(Int, Int)> }
+
+fn draw(boxes: [Rect], x: Int, y: Int, start: Int, faces_right: Bool) -> List<(Int, Int)> {
+  var pixels = List<(Int, Int)>()
+  for box in boxes {
+    for column in x + box.x..x + box.x + box.w {
+      for row in y + box.y..y + box.y + box.h {
+        pixels.push((if faces_right { start + column } else { start - 1 - column }, row))
+      }
+    }
+  }
+
+  pixels
+}
+
+fn TinyMove.pixels(self, frame: Int, start: Int, faces_right: Bool) -> Pixels {
+  played = @frames.first_items(max(frame + 1, 0))
+  x = played.sum(each => Int(each.forward))
+  now = @frames.get(frame)
+    else return Pixels { hit: [], hurt: draw(rects((@stance, none)), x, 0, start, faces_right) }
+
+  y = played.sum(each => Int(each.up))
+  Pixels {
+    hit: draw(rects(now.hit), x, y, start, faces_right),
+    hurt: if now.invulnerable { [] } else { draw(rects(now.hurt), x, y, start, faces_right) },
+  }
+}
+
+// Plays two moves pixel by pixel, and names the outcome.
+pub fn model(left: TinyMove, right: TinyMove, delay: Int, distance: Int) -> Str {
+  for frame in -delay.abs()..delay.abs() + 6 {
+    a = left.pixels(frame, 0, faces_right: true)
+    b = right.pixels(frame - delay, distance, faces_right: false)
+    left_lands = a.hit.any(pixel => b.hurt.has(pixel))
+    right_lands = b.hit.any(pixel => a.hurt.has(pixel))
+    if left_lands and right_lands { return "trade" }
+    if left_lands { return "left" }
+    if right_lands { return "right" }
+  }
+
+  "miss"
+}
