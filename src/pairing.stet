@@ -1,10 +1,12 @@
 // The outcome of two moves at every distance, for one timing.
 //
-// Frames are counted from the left move's first. The right move starts `delay` frames after it, or
-// before it if that's negative.
+// Frames are counted from the left move's first. If the delay is negative, the right move is first.
 import ./contact { Outcome, Run, frame_outcome }
 import ./distances { Distance, Distances, Span, endless }
 import ./moves { Move }
+
+// How many frames after the left move the right one starts. No move is longer than this range.
+pub type Delay = Int where -(1 << 56) <= it <= 1 << 56
 
 // The starting distances that give each outcome.
 pub data Outcomes { left: Distances, right: Distances, trade: Distances, miss: Distances }
@@ -54,7 +56,7 @@ pub proof fn only_one_outcome(
 }
 
 // Plays the moves from one distance. Returns the outcome, and how far out it's sure to stay so.
-fn play(left: Move, right: Move, delay: Int, distance: Distance) -> Run {
+fn play(left: Move, right: Move, delay: Delay, distance: Distance) -> Run {
   require distance < endless
   claim result.until > distance
   claim every d in distance..result.until { gives(left, right, delay, d, result.outcome) }
@@ -75,7 +77,7 @@ fn play(left: Move, right: Move, delay: Int, distance: Distance) -> Run {
 }
 
 // Its time depends on the number of frames and boxes, and not on how large the distances are.
-pub fn outcomes(left: Move, right: Move, delay: Int) -> Outcomes {
+pub fn outcomes(left: Move, right: Move, delay: Delay) -> Outcomes {
   claim every d in 0..endless {
     every outcome: Outcome {
       result.of(outcome).has(d) == gives(left, right, delay, d, outcome)
@@ -129,4 +131,82 @@ pub fn outcomes(left: Move, right: Move, delay: Int) -> Outcomes {
   }
 
   found
+}
+
+// The same outcome, once the fighters have changed sides.
+pub spec fn swapped(outcome: Outcome) -> Outcome {
+  match outcome {
+    :left => :right
+    :right => :left
+    :trade => :trade
+    :miss => :miss
+  }
+}
+
+proof fn frames_are_mirrored(left: Move, right: Move, delay: Delay, distance: Int, end: Int) {
+  require is_clear_before(left, right, delay, distance, end)
+  claim is_clear_before(right, left, -delay, distance, end - delay)
+  claim outcome_on(right, left, -delay, distance, end - delay)
+    == swapped(outcome_on(left, right, delay, distance, end))
+
+  prove every frame: Int {
+    if frame < end - delay { outcome_on(right, left, -delay, distance, frame) == :miss }
+  } by {
+    prove outcome_on(left, right, delay, distance, frame + delay) == :miss
+  }
+}
+
+proof fn rule_is_mirrored(left: Move, right: Move, delay: Delay, distance: Int, outcome: Outcome) {
+  require gives(left, right, delay, distance, outcome)
+  claim gives(right, left, -delay, distance, swapped(outcome))
+
+  if outcome == :miss {
+    frames_are_mirrored(left, right, delay, distance, 1 << 64)
+  } else {
+    prove every first: Int {
+      if outcome_on(left, right, delay, distance, first) == outcome
+          and is_clear_before(left, right, delay, distance, first) {
+        gives(right, left, -delay, distance, swapped(outcome))
+      }
+    } by {
+      frames_are_mirrored(left, right, delay, distance, first)
+    }
+  }
+}
+
+// Swapping the fighters and mirroring the stage swaps the winner and changes nothing else.
+pub proof fn swapping_swaps_the_winner(
+  left: Move,
+  right: Move,
+  delay: Delay,
+  distance: Distance,
+  outcome: Outcome,
+) {
+  require distance < endless
+  claim outcomes(left, right, delay).of(outcome).has(distance)
+    == outcomes(right, left, -delay).of(swapped(outcome)).has(distance)
+
+  if gives(left, right, delay, distance, outcome) {
+    rule_is_mirrored(left, right, delay, distance, outcome)
+  }
+
+  if gives(right, left, -delay, distance, swapped(outcome)) {
+    rule_is_mirrored(right, left, -delay, distance, swapped(outcome))
+  }
+}
+
+// A fighter who's invulnerable whenever the other strikes can't lose, or even trade.
+pub proof fn invulnerable_is_never_struck(
+  left: Move,
+  right: Move,
+  delay: Delay,
+  distance: Distance,
+) {
+  require distance < endless
+  require every frame in 0..left.poses.size {
+    left.poses[frame].hit.is_empty() or right.pose_on(frame - delay).hurt.is_empty()
+  }
+
+  claim not outcomes(left, right, delay).left.has(distance)
+  claim not outcomes(left, right, delay).trade.has(distance)
 }

@@ -38,3 +38,9 @@ test "each distance has the one outcome that playing it pixel by pixel gives" (
     expect listed.map(outcome => outcome.name) == [model(left, right, delay, distance)]
   }
 }
+
+test "swapping the fighters swaps the winner" (left: TinyMove, right: TinyMove, delay: TinyDelay) {
+  found = outcomes(left.move(), right.move(), delay)
+  expect outcomes(right.move(), left.move(), -delay)
+    == Outcomes { ..found, left: found.right, right: found.left }
+}
