@@ -156,7 +156,13 @@ proof fn frames_are_mirrored(left: Move, right: Move, delay: Delay, distance: In
   }
 }
 
-proof fn rule_is_mirrored(left: Move, right: Move, delay: Delay, distance: Int, outcome: Outcome) {
+proof fn outcome_is_mirrored(
+  left: Move,
+  right: Move,
+  delay: Delay,
+  distance: Int,
+  outcome: Outcome,
+) {
   require gives(left, right, delay, distance, outcome)
   claim gives(right, left, -delay, distance, swapped(outcome))
 
@@ -174,6 +180,21 @@ proof fn rule_is_mirrored(left: Move, right: Move, delay: Delay, distance: Int, 
   }
 }
 
+pub proof fn rule_is_mirrored(left: Move, right: Move, delay: Delay, distance: Int) {
+  claim every outcome: Outcome {
+    gives(left, right, delay, distance, outcome)
+      == gives(right, left, -delay, distance, swapped(outcome))
+  } by {
+    if gives(left, right, delay, distance, outcome) {
+      outcome_is_mirrored(left, right, delay, distance, outcome)
+    }
+
+    if gives(right, left, -delay, distance, swapped(outcome)) {
+      outcome_is_mirrored(right, left, -delay, distance, swapped(outcome))
+    }
+  }
+}
+
 // Swapping the fighters and mirroring the stage swaps the winner and changes nothing else.
 pub proof fn swapping_swaps_the_winner(
   left: Move,
@@ -186,13 +207,7 @@ pub proof fn swapping_swaps_the_winner(
   claim outcomes(left, right, delay).of(outcome).has(distance)
     == outcomes(right, left, -delay).of(swapped(outcome)).has(distance)
 
-  if gives(left, right, delay, distance, outcome) {
-    rule_is_mirrored(left, right, delay, distance, outcome)
-  }
-
-  if gives(right, left, -delay, distance, swapped(outcome)) {
-    rule_is_mirrored(right, left, -delay, distance, swapped(outcome))
-  }
+  rule_is_mirrored(left, right, delay, distance)
 }
 
 // A fighter who's invulnerable whenever the other strikes can't lose, or even trade.

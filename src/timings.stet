@@ -1,0 +1,151 @@
+// The outcomes of two moves at every relative start time.
+import ./contact { Outcome }
+import ./distances { endless }
+import ./moves { Move }
+import ./pairing { Delay, Outcomes, gives, is_clear_before, outcome_on }
+
+// Delays that all have the same outcomes, with both ends included. An end that's none is open.
+pub data Timing { first: Delay?, last: Delay?, outcomes: Outcomes }
+
+pub spec fn Timing.covers(self, delay: Int) -> Bool {
+  (if @first is some(first) { first <= delay }) and (if @last is some(last) { delay <= last })
+}
+
+pub spec fn is_exact(found: Outcomes, left: Move, right: Move, delay: Int) -> Bool {
+  every d in 0..endless {
+    every outcome: Outcome {
+      found.of(outcome).has(d) == gives(left, right, delay, d, outcome)
+    }
+  }
+}
+
+// Each timing starts just after the one before it, and the first and the last are open-ended.
+pub spec fn leaves_none_out(rows: [Timing]) -> Bool {
+  rows.size > 0
+    and rows[0].first is none
+    and rows[rows.size - 1].last is none
+    and every i in 1..rows.size {
+      rows[i - 1].last is some(last) and rows[i].first is some(first) and first == last + 1
+    }
+}
+
+// Returns the timings in order of delay, with neighbors that have the same outcomes joined.
+pub fn timings(left: Move, right: Move) -> List<Timing> {
+  claim leaves_none_out(result)
+  claim every row in result {
+    every delay: Delay {
+      if row.covers(delay) { is_exact(row.outcomes, left, right, delay) }
+    }
+  }
+
+  // Once one move is over before the other starts, a longer wait changes nothing.
+  earliest = -right.poses.size
+  latest = left.poses.size
+  var rows = List<Timing>()
+  var open = Timing { first: none, last: none, outcomes: pairing.outcomes(left, right, earliest) }
+  prove every delay: Delay {
+    if delay <= earliest { is_exact(open.outcomes, left, right, delay) }
+  } by {
+    early_start_changes_nothing(open.outcomes, left, right, delay)
+  }
+
+  for delay in earliest + 1..latest + 1 {
+    invariant open.last is none and leaves_none_out(rows + [open])
+    invariant if open.first is some(first) { first < delay }
+    invariant every row in rows {
+      every each: Delay {
+        if row.covers(each) { is_exact(row.outcomes, left, right, each) }
+      }
+    }
+
+    invariant every each: Delay {
+      if open.covers(each) and each < delay { is_exact(open.outcomes, left, right, each) }
+    }
+
+    outcomes = pairing.outcomes(left, right, delay)
+    if outcomes != open.outcomes {
+      rows.push(Timing { ..open, last: delay - 1 })
+      open = Timing { first: delay, last: none, outcomes }
+    }
+  }
+
+  prove every delay: Delay {
+    if delay >= latest { is_exact(open.outcomes, left, right, delay) }
+  } by {
+    late_start_changes_nothing(open.outcomes, left, right, delay)
+  }
+
+  rows.push(open)
+  rows
+}
+
+proof fn late_start_changes_nothing(found: Outcomes, left: Move, right: Move, delay: Delay) {
+  require delay >= left.poses.size, is_exact(found, left, right, left.poses.size)
+  claim is_exact(found, left, right, delay)
+
+  prove every d in 0..endless {
+    every outcome: Outcome {
+      gives(left, right, delay, d, outcome) == gives(left, right, left.poses.size, d, outcome)
+    }
+  } by {
+    waiting_keeps_the_outcome(left, right, delay, left.poses.size, d)
+    waiting_keeps_the_outcome(left, right, left.poses.size, delay, d)
+  }
+}
+
+proof fn early_start_changes_nothing(found: Outcomes, left: Move, right: Move, delay: Delay) {
+  require delay <= -right.poses.size, is_exact(found, left, right, -right.poses.size)
+  claim is_exact(found, left, right, delay)
+
+  prove every d in 0..endless {
+    every outcome: Outcome {
+      gives(left, right, delay, d, outcome) == gives(left, right, -right.poses.size, d, outcome)
+    }
+  } by {
+    waiting_keeps_the_outcome(right, left, -delay, right.poses.size, d)
+    waiting_keeps_the_outcome(right, left, right.poses.size, -delay, d)
+    pairing.rule_is_mirrored(left, right, delay, d)
+    pairing.rule_is_mirrored(left, right, -right.poses.size, d)
+  }
+}
+
+// Any two delays that start the right move after the left one has ended have the same outcome.
+proof fn waiting_keeps_the_outcome(left: Move, right: Move, a: Delay, b: Delay, distance: Int) {
+  require a >= left.poses.size, b >= left.poses.size
+  claim every outcome: Outcome {
+    if gives(left, right, a, distance, outcome) { gives(left, right, b, distance, outcome) }
+  }
+
+  prove every end: Int {
+    if is_clear_before(left, right, a, distance, end)
+        and outcome_on(left, right, a, distance, end) != :miss {
+      gives(left, right, b, distance, outcome_on(left, right, a, distance, end))
+    }
+  } by {
+    shift(left, right, a, b, distance, end)
+  }
+
+  if gives(left, right, a, distance, :miss) { shift(left, right, a, b, distance, 1 << 64) }
+}
+
+// The same moment of the fight, when the right move starts at `b` and not at `a`.
+spec fn shifted(frame: Int, a: Int, b: Int) -> Int {
+  if frame < a { frame } else { frame - a + b }
+}
+
+proof fn shift(left: Move, right: Move, a: Delay, b: Delay, distance: Int, end: Int) {
+  require a >= left.poses.size, b >= left.poses.size
+  require end < left.poses.size or end >= a
+  require is_clear_before(left, right, a, distance, end)
+  claim is_clear_before(left, right, b, distance, shifted(end, a, b))
+  claim outcome_on(left, right, b, distance, shifted(end, a, b))
+    == outcome_on(left, right, a, distance, end)
+
+  prove every frame: Int {
+    if frame < shifted(end, a, b) { outcome_on(left, right, b, distance, frame) == :miss }
+  } by {
+    if frame < left.poses.size or frame >= b {
+      prove outcome_on(left, right, a, distance, shifted(frame, b, a)) == :miss
+    }
+  }
+}
