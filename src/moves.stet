@@ -1,6 +1,7 @@
 // Moves as a designer gives them, and the pose that a fighter is in on each frame.
 //
 // A fighter's own x runs forward from where they started, and y runs up from the ground.
+import json { Json }
 
 // A number that a designer gives. The range is only there to keep sums of them exact.
 pub type Pixels = Int where -1_000_000_000 <= it <= 1_000_000_000
@@ -11,6 +12,8 @@ pub type Offset = Int where -(1 << 60) <= it <= 1 << 60
 
 // Covers `w` by `h` pixels, from its back bottom corner at `x` and `y`. It moves with its fighter.
 pub data Rect { x: Pixels, y: Pixels, w: Length, h: Length }
+
+pub Rect is Json
 
 pub data Frame {
   hit: List<Rect> = [],   // the boxes that strike

@@ -1,0 +1,60 @@
+import ./moves { Pose }
+import ./samples { body }
+
+fn file_with(moves: Str) -> Text {
+  `{"stance": [{"x": -10, "y": 0, "w": 20, "h": 80}],` + "\n\"moves\": [{moves}]}"
+}
+
+fn with_frame(frame: Str) -> Text { file_with(`{"name": "a", "frames": [` + frame + "]}") }
+
+fn complaint(source: Str) -> Text {
+  _ = parse(source) catch e { return e.message }
+  "none"
+}
+
+test "an entry repeats with its movement, and has the stance's boxes unless it gives its own" {
+  fighter = parse(
+    with_frame(
+      `{"repeat": 2, "forward": 4, "up": 1}, {"invulnerable": true}, {"hurt": []}, `
+        + `{"hit": [{"x": 1, "y": 2, "w": 3, "h": 4}], "hurt": [{"x": 5, "y": 6, "w": 7, "h": 8}]}`
+    )
+  )
+
+  expect fighter.move_named("b") is none
+  expect fighter.move_named("a")?.poses == [
+    Pose { x: 4, y: 1, hit: [], hurt: [body] },
+    Pose { x: 8, y: 2, hit: [], hurt: [body] },
+    Pose { x: 8, y: 2, hit: [], hurt: [] },
+    Pose { x: 8, y: 2, hit: [], hurt: [] },
+    Pose {
+      x: 8,
+      y: 2,
+      hit: [Rect { x: 1, y: 2, w: 3, h: 4 }],
+      hurt: [Rect { x: 5, y: 6, w: 7, h: 8 }],
+    },
+  ]
+}
+
+test "a mistake in a frame is refused with its place" {
+  expect complaint(with_frame(`{"invulnerabel": true}`))
+    == `"moves[0].frames[0]": line 2: invulnerabel isn't allowed here. Did you mean invulnerable?`
+  expect complaint(with_frame(`{"repeat": 0}`)) == `"moves[0].frames[0].repeat": must be 1 to 1000`
+  expect complaint(with_frame(`{"forward": 1.5}`))
+    == `"moves[0].frames[0].forward": must be a whole number`
+  expect complaint(with_frame(`{"up": 1000000001}`))
+    == `"moves[0].frames[0].up": must be -1000000000 to 1000000000`
+  expect complaint(with_frame(`{"hit": [{"x": 0, "y": 0, "w": 0, "h": 1}]}`))
+    == `"moves[0].frames[0].hit[0].w": must be 1 to 1000000000`
+}
+
+test "a file needs moves, and each needs frames and a name of its own" {
+  expect complaint("") == "must be JSON, but is empty"
+  expect complaint(file_with("")) == `"moves": needs at least one move`
+  expect complaint(with_frame("")) == `"moves[0].frames": needs at least one frame`
+  expect complaint(file_with(`{"name": "a", "frames": [{}]}, {"name": "a", "frames": [{}]}`))
+    == `two moves are named "a"`
+
+  name = each("", " a", `a\u001b`, `a\nb`)
+  expect complaint(file_with(`{"frames": [{}], "name": "` + name + `"}`))
+    == `"moves[0].name": must be printable text, with no space at either end`
+}
