@@ -53,7 +53,7 @@ fn MoveEntry.expand(self, stance: [Rect]) -> Move {
   for entry in @frames {
     frames.grow_by(entry.repeat, Frame {
       hit: entry.hit,
-      hurt: entry.hurt else stance,
+      hurt: entry.hurt else copy stance,
       forward: entry.forward,
       up: entry.up,
       invulnerable: entry.invulnerable,
