@@ -51,7 +51,7 @@ fn print_charts(options: Chart) {
     var separator = ""
     for left in lefts {
       for right in rights {
-        add(separator + charts.pairing(left, right))
+        add(separator + charts.pairing_report(left, right))
         separator = "\n"
       }
     }
