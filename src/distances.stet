@@ -56,6 +56,79 @@ pub fn Distances.stretch_from(self, distance: Distance) -> Stretch {
   Stretch { holds: true, until: span.until }
 }
 
+type Operation = union | intersection | difference
+
+// Says whether a distance is in the result, from whether it's in each of the two sets.
+fn Operation.keeps(self, in_first: Bool, in_second: Bool) -> Bool {
+  match self {
+    :union => in_first or in_second
+    :intersection => in_first and in_second
+    :difference => in_first and not in_second
+  }
+}
+
+fn combine(first: Distances, second: Distances, operation: Operation) -> Distances {
+  claim every d: Int {
+    result.has(d) == operation.keeps(first.has(d), second.has(d))
+  }
+
+  var combined = Distances(), from: Distance = 0
+  while from < endless {
+    invariant every span in combined.spans { span.until <= from }
+    invariant every d in 0..from {
+      combined.has(d) == operation.keeps(first.has(d), second.has(d))
+    }
+
+    a = first.stretch_from(from)
+    b = second.stretch_from(from)
+    until = min(a.until, b.until)
+    if operation.keeps(a.holds, b.holds) { combined.append(Span { from, until }) }
+    from = until
+  }
+
+  combined
+}
+
+pub fn Distances.union(self, other: Distances) -> Distances {
+  claim every d: Int { result.has(d) == (@has(d) or other.has(d)) }
+
+  combine(self, other, :union)
+}
+
+pub fn Distances.intersection(self, other: Distances) -> Distances {
+  claim every d: Int { result.has(d) == (@has(d) and other.has(d)) }
+
+  combine(self, other, :intersection)
+}
+
+pub fn Distances.difference(self, other: Distances) -> Distances {
+  claim every d: Int { result.has(d) == (@has(d) and not other.has(d)) }
+
+  combine(self, other, :difference)
+}
+
+// Returns the distances that the set lacks, though it has both a nearer and a farther one.
+pub fn Distances.gaps(self) -> Distances {
+  claim every d: Int {
+    result.has(d)
+      == (not @has(d)
+        and (any near: Int { near < d and @has(near) })
+        and (any far: Int { far > d and @has(far) }))
+  }
+
+  [nearest, ..] = @spans else return Distances()
+  farthest = @spans[@spans.size - 1]
+  prove @has(nearest.from) and @has(farthest.until - 1)
+  Distances { spans: [Span { from: nearest.from, until: farthest.until }] }.difference(self)
+}
+
+pub fn Distances.is_empty(self) -> Bool {
+  claim result == every d: Int { not @has(d) }
+
+  prove if @spans.size > 0 { @has(@spans[0].from) }
+  @spans.is_empty()
+}
+
 // Writes the set with both ends of each interval included, as in "0-39, 42, 60+".
 pub fn Distances.text(self) -> Text {
   if @spans.is_empty() { "-" } else { @spans.map(span => span.text()).join(", ") }

@@ -22,3 +22,17 @@ test "spans that touch are joined, and both ends are written" {
   expect set.text() == "0-2, 4, 9+"
   expect Distances().text() == "-"
 }
+
+test "two sets combine distance by distance" (pairs: List<(Bool, Bool)>) {
+  first = set_of(pairs.map(pair => pair.0))
+  second = set_of(pairs.map(pair => pair.1))
+  expect first.union(second) == set_of(pairs.map(((a, b)) => a or b))
+  expect first.intersection(second) == set_of(pairs.map(((a, b)) => a and b))
+  expect first.difference(second) == set_of(pairs.map(((a, b)) => a and not b))
+}
+
+test "a gap has members on both sides" {
+  expect set_of([false, true, false, true, true, false, false, true]).gaps().text() == "2, 5-6"
+  expect set_of([false, true, true, false]).gaps().is_empty()
+  expect Distances().gaps().is_empty()
+}
