@@ -5,23 +5,19 @@ import system
 import ./charts
 import ./fighters { Fighter }
 import ./moves { Move }
+import ./summaries
 
 // Compares fighting game moves frame by frame, at every distance and every relative start time.
+data Options {
+  against: cli.File?,  // the opponent's file, if the fighter isn't facing their own moves
+  command: Command,
+}
+
 type Command =
-  | chart(Chart)  // show who wins at each distance and timing
+  | chart(file: cli.File, move: Text?, reply: Text?)  // show who wins at each distance and timing
+  | reach(file: cli.File)                             // show each move's reach, and the gaps in it
 
-data Chart {
-  file: cli.File,      // the left fighter
-  move: Text?,         // the left fighter's move, or else all of them
-  reply: Text?,        // the right fighter's move, or else all of them
-  against: cli.File?,  // the right fighter, if it isn't the same one
-}
-
-Command is cli.Cli
-
-Chart is cli.Cli {
-  file as "FILE", move as "MOVE", reply as "REPLY", against as "--against FILE"
-}
+Options is cli.Cli { against as "--against FILE", command as "COMMAND" }
 
 // Each holds the message for the user.
 type Failure = invalid_file(Text) | unreadable(Text) | no_such_move(Text)
@@ -42,11 +38,7 @@ fn choose(fighter: Fighter, name: Text?) -> List<Move> {
   [move]
 }
 
-fn print_charts(options: Chart) {
-  fighter = load(options.file)
-  opponent = if options.against is some(file) { load(file) } else { copy fighter }
-  lefts = choose(fighter, options.move)
-  rights = choose(opponent, options.reply)
+fn print_charts(lefts: [Move], rights: [Move]) {
   io.with_stdout(add => {
     var separator = ""
     for left in lefts {
@@ -58,9 +50,17 @@ fn print_charts(options: Chart) {
   })
 }
 
-fn run(command: Command) {
-  match command {
-    :chart(options) => print_charts(options)
+fn print(text: Str) { io.with_stdout(add => add(text)) }
+
+fn run(options: Options) {
+  fighter = match options.command {
+    :chart(file, _, _) | :reach(file) => load(file)
+  }
+
+  opponent = if options.against is some(other) { load(other) } else { copy fighter }
+  match options.command {
+    :chart(_, move, reply) => print_charts(choose(fighter, move), choose(opponent, reply))
+    :reach(_) => print(summaries.reach_report(fighter, opponent))
   }
 }
 
@@ -69,8 +69,8 @@ fn report(exit_code: u8, message: Str) -> u8 {
 }
 
 fn main() -> u8 {
-  command = cli.read<Command>("strike") catch e { return cli.report(e) }
-  run(command) catch e {
+  options = cli.read<Options>("strike") catch e { return cli.report(e) }
+  run(options) catch e {
     return match e {
       Failure(:invalid_file(message)) => report(1, message)
       Failure(:unreadable(message) | :no_such_move(message)) => report(2, message)

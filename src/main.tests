@@ -25,6 +25,31 @@ test "chart pairs all the moves that aren't named" with scenarios {
   })
 }
 
+test "reach points out the gaps, which depend on the opponent's stance" with scenarios {
+  with_tool(() => {
+    expect run_command("reach karate.json") == CommandResult {
+      stdout: """
+        A move's reach is the distances from which it hits an opponent who stands still.
+
+        move      reach         gaps
+        jab       0-69          -
+        lunge     0-120         -
+        sweep     0-94          -
+        axe-kick  0-39, 48-104  40-47
+        uppercut  0-54          -
+        backstep  -             -
+
+        Moves with a gap: axe-kick
+
+        """,
+    }
+
+    expect run_command("reach karate.json --against staff.json").stdout
+      .contains("0-36, 51-101  37-50\n")
+    expect run_command("reach staff.json").stdout.ends_with("\nNo move has a gap.\n")
+  })
+}
+
 test "each kind of mistake has its message and exit code, and prints no results" with scenarios {
   with_tool(() => {
     expect run_command("chart empty.json")

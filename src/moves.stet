@@ -61,7 +61,7 @@ pub fn Move.new(name: Str, stance: [Rect], frames: [Frame]) -> Move {
   Move { name, before: standing(stance, 0), poses, after: standing(stance, x) }
 }
 
-fn standing(stance: [Rect], x: Offset) -> Pose { Pose { x, y: 0, hit: [], hurt: stance } }
+pub fn standing(stance: [Rect], x: Offset) -> Pose { Pose { x, y: 0, hit: [], hurt: stance } }
 
 pub spec fn is_standing(pose: Pose, stance: [Rect], x: Int) -> Bool {
   pose.x == x and pose.y == 0 and pose.hit.is_empty() and pose.hurt == stance
