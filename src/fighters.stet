@@ -1,9 +1,10 @@
 // Reads a designer's file, which describes one fighter and their moves.
 import json { Json }
 import unicode
-import ./moves { Frame, Move, Pixels, Rect }
+import ./moves { Frame, Move, Pixels, Rect, standing }
 
 pub data Fighter { stance: List<Rect>, moves: List<Move> }
+  where every move in moves { move.before == standing(stance, 0) }
 
 // Says what's wrong with a file, and where.
 pub data Invalid { message: Text }

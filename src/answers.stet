@@ -1,0 +1,152 @@
+// Finds the opponent's answers to a move.
+import ./contact
+import ./distances { Distances, endless }
+import ./fighters { Fighter }
+import ./moves { Move }
+import ./pairing { Delay, gives, outcome_on }
+import ./reach { hits, reach }
+
+// The fewest frames that the opponent needs to start a reply.
+pub type Reaction = Delay where it >= 0
+
+// A reply answers a move if it wins outright, where standing still would have lost.
+pub spec fn answers_at(move: Move, reply: Move, delay: Int, distance: Int) -> Bool {
+  hits(move, reply.before, distance) and gives(move, reply, delay, distance, :right)
+}
+
+pub spec fn can_answer(move: Move, reply: Move, reaction: Int, distance: Int) -> Bool {
+  any delay: Delay {
+    delay >= reaction and answers_at(move, reply, delay, distance)
+  }
+}
+
+pub data Answer {
+  reply: Text,
+  distances: Distances,  // where it wins with some delay
+  latest: Delay,         // the longest delay with which it wins anywhere
+  at_latest: Distances,  // where it wins with that delay
+}
+
+pub spec fn describes(answer: Answer, move: Move, reply: Move, reaction: Int) -> Bool {
+  answer.reply == reply.name
+    and answer.latest >= reaction
+    and answer.at_latest.spans.size > 0
+    and every d in 0..endless {
+      answer.distances.has(d) == can_answer(move, reply, reaction, d)
+        and answer.at_latest.has(d) == answers_at(move, reply, answer.latest, d)
+        and not can_answer(move, reply, answer.latest + 1, d)
+    }
+}
+
+// By the time that a move is over, it has hit anyone who was standing in its reach.
+proof fn too_late(move: Move, reply: Move, delay: Delay, distance: Int) {
+  require delay >= move.poses.size
+  claim not answers_at(move, reply, delay, distance)
+
+  prove every frame in 0..move.poses.size {
+    (outcome_on(move, reply, delay, distance, frame) == :left)
+      == contact.left_strikes(move.poses[frame], reply.before, distance)
+  }
+}
+
+fn try_reply(move: Move, threat: Distances, reply: Move, reaction: Reaction) -> Answer? {
+  proved require every d in 0..endless { threat.has(d) == hits(move, reply.before, d) }
+  claim if result is some(answer) {
+    describes(answer, move, reply, reaction)
+  } else {
+    every d in 0..endless { not can_answer(move, reply, reaction, d) }
+  }
+
+  var distances = Distances(), at_latest = Distances(), latest: Delay = reaction
+  for delay in reaction..move.poses.size {
+    invariant reaction <= latest <= delay
+    invariant every d in 0..endless {
+      distances.has(d) == any tried in reaction..delay { answers_at(move, reply, tried, d) }
+    }
+
+    invariant if at_latest.spans.size > 0 {
+      every d in 0..endless {
+        at_latest.has(d) == answers_at(move, reply, latest, d)
+          and every tried in latest + 1..delay { not answers_at(move, reply, tried, d) }
+      }
+    } else {
+      every d in 0..endless {
+        every tried in reaction..delay { not answers_at(move, reply, tried, d) }
+      }
+    }
+
+    wins = pairing.outcomes(move, reply, delay).right.intersection(threat)
+    prove every d in 0..endless { wins.has(d) == answers_at(move, reply, delay, d) }
+    if wins.is_empty() { continue }
+    distances = distances.union(wins)
+    latest = delay
+    at_latest = wins
+  }
+
+  prove every delay: Delay, d: Int {
+    if delay >= move.poses.size { not answers_at(move, reply, delay, d) }
+  } by {
+    too_late(move, reply, delay, d)
+  }
+
+  if at_latest.spans.is_empty() { return none }
+  Answer { reply: reply.name, distances, latest, at_latest }
+}
+
+pub data Findings {
+  reach: Distances,
+  answers: List<Answer>,
+  unanswered: Distances,  // the part of the reach in which no reply wins
+}
+
+// A move that can't hit an opponent who stands still doesn't need an answer.
+pub fn Findings.has_no_answer(self) -> Bool { not @reach.is_empty() and @answers.is_empty() }
+
+pub fn find(move: Move, opponent: Fighter, reaction: Reaction) -> Findings {
+  claim every d in 0..endless {
+    result.reach.has(d) == hits(move, moves.standing(opponent.stance, 0), d)
+  }
+
+  claim every d in 0..endless {
+    result.unanswered.has(d)
+      == (result.reach.has(d)
+        and every reply in opponent.moves { not can_answer(move, reply, reaction, d) })
+  }
+
+  claim every answer in result.answers {
+    any reply in opponent.moves { describes(answer, move, reply, reaction) }
+  }
+
+  // A move is said to have no answer just when it's a threat, and no reply ever beats it.
+  claim result.has_no_answer()
+    == (not result.reach.is_empty() and every reply in opponent.moves {
+      every d in 0..endless { not can_answer(move, reply, reaction, d) }
+    })
+
+  threat = reach(move, opponent.stance)
+  var answers = List<Answer>(), unanswered = copy threat
+  for at, reply in opponent.moves {
+    invariant every d in 0..endless {
+      unanswered.has(d)
+        == (threat.has(d)
+          and every i in 0..at { not can_answer(move, opponent.moves[i], reaction, d) })
+    }
+
+    invariant every answer in answers {
+      any i in 0..at { describes(answer, move, opponent.moves[i], reaction) }
+    }
+
+    invariant if answers.is_empty() { unanswered == threat }
+
+    answer = try_reply(move, threat, reply, reaction) else continue
+    unanswered = unanswered.difference(answer.distances)
+    answers.push(answer)
+  }
+
+  prove if answers.size > 0 {
+    answers[0].at_latest.spans.size > 0
+      and answers[0].at_latest.has(answers[0].at_latest.spans[0].from)
+  }
+
+  Findings { reach: threat, answers, unanswered }
+}

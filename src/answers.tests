@@ -1,0 +1,54 @@
+import ./samples { TinyMove, body, model, out_of_reach, punch }
+
+fn fighter(replies: [Move]) -> Fighter { Fighter { stance: [body], moves: replies } }
+
+test "a quicker move answers a slow one, but only as far as it reaches" {
+  found = find(punch("kick", 5, 60), fighter([punch("jab", 2, 30)]), 0)
+  expect found.answers.map(answer => (answer.distances.text(), answer.latest)) == [("0-39", 2)]
+  expect found.unanswered.text() == "40-69"
+  expect not found.has_no_answer()
+}
+
+test "a reply that would have to start before the opponent can react isn't an answer" {
+  expect not find(punch("kick", 5, 60), fighter([punch("jab", 2, 30)]), 2).has_no_answer()
+  expect find(punch("kick", 5, 60), fighter([punch("jab", 2, 30)]), each(3, 99)).has_no_answer()
+}
+
+test "a trade isn't an answer, and nor is a hit from outside the move's reach" {
+  expect find(punch("jab", 2, 30), fighter([punch("jab", 2, 30), punch("kick", 5, 60)]), 0)
+    .has_no_answer()
+}
+
+test "a move that threatens nobody needs no answer" {
+  step = Move("step", [body], [moves.Frame { forward: 3, hurt: [body] }])
+  expect not find(step, fighter([punch("jab", 2, 30)]), 0).has_no_answer()
+}
+
+test "the answers are those that the model finds by trying everything" (
+  move: TinyMove,
+  first: TinyMove,
+  second: TinyMove,
+  reaction: samples.Level,
+) {
+  replies = [first, TinyMove { ..second, stance: first.stance }]
+  opponent = Fighter { stance: first.move().before.hurt, moves: replies.map(reply => reply.move()) }
+  found = find(move.move(), opponent, reaction)
+
+  var latest: List<Int?> = [none, none]
+  for distance in 0..=out_of_reach {
+    var is_unanswered = model(move, TinyMove { ..first, frames: [] }, 0, distance) == "left"
+    if is_unanswered {
+      for at, reply in replies {
+        for delay in reaction..8 {
+          if model(move, reply, delay, distance) != "right" { continue }
+          is_unanswered = false
+          latest[at] = max(latest[at] else delay, delay)
+        }
+      }
+    }
+
+    expect found.unanswered.stretch_from(distance).holds == is_unanswered
+  }
+
+  expect found.answers.map(answer => Int(answer.latest)) == latest.filter_map(delay => delay)
+}
