@@ -7,7 +7,7 @@ import ./pairing { Delay, gives, outcome_on }
 import ./reach { hits, reach }
 
 // The fewest frames that the opponent needs to start a reply.
-pub type Reaction = Delay where it >= 0
+pub type Reaction = Size
 
 // A reply answers a move if it wins outright, where standing still would have lost.
 pub spec fn answers_at(move: Move, reply: Move, delay: Int, distance: Int) -> Bool {

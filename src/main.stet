@@ -2,6 +2,7 @@
 import cli
 import io
 import system
+import ./answers
 import ./charts
 import ./fighters { Fighter }
 import ./moves { Move }
@@ -15,9 +16,15 @@ data Options {
 
 type Command =
   | chart(file: cli.File, move: Text?, reply: Text?)  // show who wins at each distance and timing
-  | reach(file: cli.File)                             // show each move's reach, and the gaps in it
+  | reach(file: cli.File)  // show each move's reach, and the gaps in it
+  | answers(file: cli.File, AnswerOptions)  // show what beats each move, and which have no answer
+
+data AnswerOptions {
+  reaction: answers.Reaction = 0,  // the fewest frames that the opponent needs to start a reply
+}
 
 Options is cli.Cli { against as "--against FILE", command as "COMMAND" }
+AnswerOptions is cli.Cli { reaction as "--reaction FRAMES" }
 
 // Each holds the message for the user.
 type Failure = invalid_file(Text) | unreadable(Text) | no_such_move(Text)
@@ -54,13 +61,14 @@ fn print(text: Str) { io.with_stdout(add => add(text)) }
 
 fn run(options: Options) {
   fighter = match options.command {
-    :chart(file, _, _) | :reach(file) => load(file)
+    :chart(file, _, _) | :reach(file) | :answers(file, _) => load(file)
   }
 
   opponent = if options.against is some(other) { load(other) } else { copy fighter }
   match options.command {
     :chart(_, move, reply) => print_charts(choose(fighter, move), choose(opponent, reply))
     :reach(_) => print(summaries.reach_report(fighter, opponent))
+    :answers(_, asked) => print(summaries.answers_report(fighter, opponent, asked.reaction))
   }
 }
 

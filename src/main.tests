@@ -16,6 +16,27 @@ fn titles(arguments: Str) -> List<Text> {
     .map(line => "{line}")
 }
 
+test "chart draws a pairing, and then gives its exact distances" with scenarios {
+  with_tool(() => {
+    expect run_command("chart karate.json jab sweep") == CommandResult {
+      stdout: """
+        jab (left) against sweep (right)
+        The delay is how many frames later the right one starts. Distances are in pixels.
+
+        delay      0         20        40        60        80
+        1 or less  RRRRRRRRRRRRRRRRRRRRRRRRRRRRRRRRRRRRRRRRRRRRRRRR..
+        2 or more  LLLLLLLLLLLLLLLLLLLLLLLLLLLLLLLLLLLRRRRRRRRRRRRR..
+        L left wins  R right wins  = trade  . miss
+
+        delay      left wins  trade  right wins  miss
+        1 or less  -          -      0-94        95+
+        2 or more  0-69       -      70-94       95+
+
+        """,
+    }
+  })
+}
+
 test "chart pairs all the moves that aren't named" with scenarios {
   with_tool(() => {
     expect titles("chart karate.json").size == 36
@@ -46,7 +67,41 @@ test "reach points out the gaps, which depend on the opponent's stance" with sce
 
     expect run_command("reach karate.json --against staff.json").stdout
       .contains("0-36, 51-101  37-50\n")
-    expect run_command("reach staff.json").stdout.ends_with("\nNo move has a gap.\n")
+    expect run_command("reach staff.json").stdout.ends_with("\nThere are no moves with a gap.\n")
+  })
+}
+
+test "answers lists what beats each move, and the moves that nothing beats" with scenarios {
+  with_tool(() => {
+    expect run_command("answers karate.json --against staff.json --reaction 3") == CommandResult {
+      stdout: """
+        An answer starts with a delay of 3 or more, and wins inside the move's reach.
+
+        jab: reaches 0-66; NO ANSWER
+
+        lunge: reaches 0-117; unanswered at 0-17, 89-101
+          answer       can win at      latest delay
+          butt-strike  18-88, 102-117  5 (at 110-117)
+
+        sweep: reaches 0-91; NO ANSWER
+
+        axe-kick: reaches 0-36, 51-101; answered at every distance
+          answer       can win at           latest delay
+          thrust       51-101               4 (at 51-55)
+          butt-strike  0-36, 51-56, 98-101  9 (at 98-101)
+
+        uppercut: reaches 0-51; NO ANSWER
+
+        backstep: never hits an opponent who stands still
+
+        Moves with no answer: jab, sweep, uppercut
+
+        """,
+    }
+
+    expect run_command("answers karate.json").stdout
+      .ends_with("There are no moves with no answer.\n")
+    expect run_command("answers karate.json --reaction -1").exit_code == 2
   })
 }
 
