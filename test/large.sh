@@ -1,0 +1,40 @@
+#!/bin/sh
+# Runs each command of the built program, $PROGRAM, on a full roster and on the largest numbers.
+set -eu
+
+has_line() {
+  grep -qxF -- "$1" out || { echo "expected the line '$1', but got: $(tail -n 20 out)"; exit 1; }
+}
+
+# 100 moves of about a second each. Each is a frame slower and a pixel longer than the one before.
+awk 'BEGIN {
+  print "{\"stance\": [{\"x\": -10, \"y\": 0, \"w\": 20, \"h\": 80}], \"moves\": ["
+  for (i = 1; i <= 100; i++) {
+    printf "{\"name\": \"m%d\", \"frames\": [{\"repeat\": %d}, ", i, i
+    printf "{\"repeat\": 5, \"hit\": [{\"x\": 0, \"y\": 50, \"w\": %d, \"h\": 9}]}, ", 50 + i
+    print "{\"repeat\": 10}]}" (i < 100 ? "," : "]}")
+  }
+}' > roster.json
+
+"$PROGRAM" reach roster.json > out
+has_line 'm100  0-159  -'
+"$PROGRAM" answers roster.json > out
+has_line 'm100: reaches 0-159; unanswered at 159'
+has_line 'Moves with no answer: m1'
+"$PROGRAM" chart roster.json > out
+[ "$(grep -c '(left) against' out)" = 10000 ]
+
+# Every number is at its limit, so the last frame strikes from a trillion pixels away.
+cat > far.json <<'END'
+{"stance": [{"x": -1000000000, "y": 1000000000, "w": 1000000000, "h": 1000000000}],
+ "moves": [{"name": "warp", "frames": [
+   {"repeat": 1000, "forward": 1000000000},
+   {"hit": [{"x": 1000000000, "y": 1000000000, "w": 1000000000, "h": 1000000000}]}]}]}
+END
+
+"$PROGRAM" reach far.json > out
+has_line 'warp  1000000000001-1001999999999  -'
+"$PROGRAM" answers far.json > out
+has_line 'Moves with no answer: warp'
+"$PROGRAM" chart far.json > out
+grep -q '^0 .* 2000000000001-2001999999999 ' out
