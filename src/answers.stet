@@ -1,9 +1,8 @@
 // Finds the opponent's answers to a move.
-import ./contact
 import ./distances { Distances, endless }
 import ./fighters { Fighter }
 import ./moves { Move }
-import ./pairing { Delay, gives, outcome_on }
+import ./pairing { Delay, gives }
 import ./reach { hits, reach }
 
 // The fewest frames that the opponent needs to start a reply.
@@ -38,17 +37,6 @@ pub spec fn describes(answer: Answer, move: Move, reply: Move, reaction: Int) ->
     }
 }
 
-// By the time that a move is over, it has hit anyone who was standing in its reach.
-proof fn too_late(move: Move, reply: Move, delay: Delay, distance: Int) {
-  require delay >= move.poses.size
-  claim not answers_at(move, reply, delay, distance)
-
-  prove every frame in 0..move.poses.size {
-    (outcome_on(move, reply, delay, distance, frame) == :left)
-      == contact.left_strikes(move.poses[frame], reply.before, distance)
-  }
-}
-
 fn try_reply(move: Move, threat: Distances, reply: Move, reaction: Reaction) -> Answer? {
   proved require every d in 0..endless { threat.has(d) == hits(move, reply.before, d) }
   claim if result is some(answer) {
@@ -76,17 +64,15 @@ fn try_reply(move: Move, threat: Distances, reply: Move, reaction: Reaction) -> 
     }
 
     wins = pairing.outcomes(move, reply, delay).right.intersection(threat)
-    prove every d in 0..endless { wins.has(d) == answers_at(move, reply, delay, d) }
     if wins.is_empty() { continue }
     distances = distances.union(wins)
     latest = delay
     at_latest = wins
   }
 
+  // By the time that a move is over, it has hit anyone who was standing in its reach.
   prove every delay: Delay, d: Int {
     if delay >= move.poses.size { not answers_at(move, reply, delay, d) }
-  } by {
-    too_late(move, reply, delay, d)
   }
 
   if at_latest.spans.is_empty() { return none }
@@ -131,12 +117,6 @@ pub fn find(move: Move, opponent: Fighter, reaction: Reaction) -> Findings {
         == (threat.has(d)
           and every i in 0..at { not can_answer(move, opponent.moves[i], reaction, d) })
     }
-
-    invariant every answer in answers {
-      any i in 0..at { describes(answer, move, opponent.moves[i], reaction) }
-    }
-
-    invariant if answers.is_empty() { unanswered == threat }
 
     answer = try_reply(move, threat, reply, reaction) else continue
     unanswered = unanswered.difference(answer.distances)

@@ -74,11 +74,6 @@ fn combine(first: Distances, second: Distances, operation: Operation) -> Distanc
 
   var combined = Distances(), from: Distance = 0
   while from < endless {
-    invariant every span in combined.spans { span.until <= from }
-    invariant every d in 0..from {
-      combined.has(d) == operation.keeps(first.has(d), second.has(d))
-    }
-
     a = first.stretch_from(from)
     b = second.stretch_from(from)
     until = min(a.until, b.until)

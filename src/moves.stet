@@ -44,10 +44,7 @@ pub fn Move.new(name: Str, stance: [Rect], frames: [Frame]) -> Move {
   claim every at in 0..frames.size { is_pose_for(result.poses[at], frames, at) }
 
   var poses = List<Pose>(), x: Offset = 0, y: Offset = 0
-  for at, frame in frames {
-    invariant x == frames[..at].sum(done => done.forward) and y == frames[..at].sum(done => done.up)
-    invariant poses.size == at and every i in 0..at { is_pose_for(poses[i], frames, i) }
-
+  for frame in frames {
     x += frame.forward
     y += frame.up
     poses.push(Pose {

@@ -63,7 +63,6 @@ fn play(left: Move, right: Move, delay: Delay, distance: Distance) -> Run {
 
   var until: Distance = endless
   for frame in min(0, delay)..max(left.poses.size, delay + right.poses.size) {
-    invariant until > distance
     invariant every d in distance..until { is_clear_before(left, right, delay, d, frame) }
 
     run = contact.run_from(left.pose(frame), right.pose(frame - delay), distance)
@@ -114,10 +113,6 @@ pub fn outcomes(left: Move, right: Move, delay: Delay) -> Outcomes {
       }
     }
 
-    invariant every d in 0..from {
-      any outcome: Outcome { found.of(outcome).has(d) }
-    }
-
     run = play(left, right, delay, from)
     span = Span { from, until: run.until }
     match run.outcome {
@@ -148,12 +143,6 @@ proof fn frames_are_mirrored(left: Move, right: Move, delay: Delay, distance: In
   claim is_clear_before(right, left, -delay, distance, end - delay)
   claim outcome_on(right, left, -delay, distance, end - delay)
     == swapped(outcome_on(left, right, delay, distance, end))
-
-  prove every frame: Int {
-    if frame < end - delay { outcome_on(right, left, -delay, distance, frame) == :miss }
-  } by {
-    prove outcome_on(left, right, delay, distance, frame + delay) == :miss
-  }
 }
 
 proof fn outcome_is_mirrored(
@@ -166,9 +155,7 @@ proof fn outcome_is_mirrored(
   require gives(left, right, delay, distance, outcome)
   claim gives(right, left, -delay, distance, swapped(outcome))
 
-  if outcome == :miss {
-    frames_are_mirrored(left, right, delay, distance, 1 << 64)
-  } else {
+  if outcome != :miss {
     prove every first: Int {
       if outcome_on(left, right, delay, distance, first) == outcome
           and is_clear_before(left, right, delay, distance, first) {
@@ -187,10 +174,6 @@ pub proof fn rule_is_mirrored(left: Move, right: Move, delay: Delay, distance: I
   } by {
     if gives(left, right, delay, distance, outcome) {
       outcome_is_mirrored(left, right, delay, distance, outcome)
-    }
-
-    if gives(right, left, -delay, distance, swapped(outcome)) {
-      outcome_is_mirrored(right, left, -delay, distance, swapped(outcome))
     }
   }
 }

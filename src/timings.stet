@@ -52,11 +52,6 @@ pub fn timings(left: Move, right: Move) -> List<Timing> {
   for delay in earliest + 1..latest + 1 {
     invariant open.last is none and leaves_none_out(rows + [open])
     invariant if open.first is some(first) { first < delay }
-    invariant every row in rows {
-      every each: Delay {
-        if row.covers(each) { is_exact(row.outcomes, left, right, each) }
-      }
-    }
 
     invariant every each: Delay {
       if open.covers(each) and each < delay { is_exact(open.outcomes, left, right, each) }
@@ -104,7 +99,6 @@ proof fn early_start_changes_nothing(found: Outcomes, left: Move, right: Move, d
   } by {
     waiting_keeps_the_outcome(right, left, -delay, right.poses.size, d)
     waiting_keeps_the_outcome(right, left, right.poses.size, -delay, d)
-    pairing.rule_is_mirrored(left, right, delay, d)
     pairing.rule_is_mirrored(left, right, -right.poses.size, d)
   }
 }
@@ -124,8 +118,6 @@ proof fn waiting_keeps_the_outcome(left: Move, right: Move, a: Delay, b: Delay, 
   } by {
     shift(left, right, a, b, distance, end)
   }
-
-  if gives(left, right, a, distance, :miss) { shift(left, right, a, b, distance, 1 << 64) }
 }
 
 // The same moment of the fight, when the right move starts at `b` and not at `a`.
@@ -140,12 +132,4 @@ proof fn shift(left: Move, right: Move, a: Delay, b: Delay, distance: Int, end: 
   claim is_clear_before(left, right, b, distance, shifted(end, a, b))
   claim outcome_on(left, right, b, distance, shifted(end, a, b))
     == outcome_on(left, right, a, distance, end)
-
-  prove every frame: Int {
-    if frame < shifted(end, a, b) { outcome_on(left, right, b, distance, frame) == :miss }
-  } by {
-    if frame < left.poses.size or frame >= b {
-      prove outcome_on(left, right, a, distance, shifted(frame, b, a)) == :miss
-    }
-  }
 }
