@@ -23,3 +23,12 @@ SPEC.md is silent on these. Each says what the program does today.
 5. No relative start time is left out.
 6. Every gap in a move's reach is pointed out, however narrow, and nothing else is called a gap.
 7. A move is listed as having no answer just when it has none, and an answer that's offered works.
+
+## Other rules
+- Two boxes that strike don't clash. Only a strike on a box that can be struck is a contact.
+- Only the positions on each frame count, so a fast move can skip over its target between frames.
+- A move that never hits an opponent who stands still, such as a backstep, isn't listed as having no
+  answer. It may still be an answer to another move.
+- A file needs at least one move, and a move at least one frame. An unknown key is refused.
+- A move's name is unique in its file, and is printable text with no space at either end.
+- Nothing is printed if a file or a move's name is refused. Lost output exits with 101.
