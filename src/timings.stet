@@ -29,6 +29,15 @@ pub spec fn leaves_none_out(rows: [Timing]) -> Bool {
     }
 }
 
+// The outcome at some distance changes between this delay and the next.
+pub spec fn changes_after(left: Move, right: Move, delay: Int) -> Bool {
+  any d in 0..endless {
+    any outcome: Outcome {
+      gives(left, right, delay, d, outcome) != gives(left, right, delay + 1, d, outcome)
+    }
+  }
+}
+
 // Returns the timings in order of delay, with neighbors that have the same outcomes joined.
 pub fn timings(left: Move, right: Move) -> List<Timing> {
   claim leaves_none_out(result)
@@ -36,6 +45,19 @@ pub fn timings(left: Move, right: Move) -> List<Timing> {
     every delay: Delay {
       if row.covers(delay) { is_exact(row.outcomes, left, right, delay) }
     }
+  }
+
+  // No row is empty, and each delay is in exactly one row.
+  claim every row in result {
+    if row.first is some(first) and row.last is some(last) { first <= last }
+  }
+
+  claim every delay: Int { result.count(row => row.covers(delay)) == 1 }
+
+  // A row only ends where an outcome changes, so no two neighbors could be joined.
+  claim every i in 1..result.size { result[i - 1].outcomes != result[i].outcomes }
+  claim every row in result {
+    if row.last is some(last) { changes_after(left, right, last) }
   }
 
   // Once one move is over before the other starts, a longer wait changes nothing.
@@ -57,8 +79,19 @@ pub fn timings(left: Move, right: Move) -> List<Timing> {
       if open.covers(each) and each < delay { is_exact(open.outcomes, left, right, each) }
     }
 
+    invariant every each: Int {
+      rows.count(row => row.covers(each)) == if open.covers(each) { 0 } else { 1 }
+    }
+
+    invariant every i in 1..rows.size { rows[i - 1].outcomes != rows[i].outcomes }
+    invariant if rows.size > 0 { rows[rows.size - 1].outcomes != open.outcomes }
+    invariant every row in rows {
+      if row.last is some(last) { changes_after(left, right, last) }
+    }
+
     outcomes = pairing.outcomes(left, right, delay)
     if outcomes != open.outcomes {
+      proof difference_is_a_change(open.outcomes, outcomes, left, right, delay - 1)
       rows.push(Timing { ..open, last: delay - 1 })
       open = Timing { first: delay, last: none, outcomes }
     }
@@ -72,6 +105,17 @@ pub fn timings(left: Move, right: Move) -> List<Timing> {
 
   rows.push(open)
   rows
+}
+
+proof fn difference_is_a_change(a: Outcomes, b: Outcomes, left: Move, right: Move, delay: Int) {
+  require is_exact(a, left, right, delay), is_exact(b, left, right, delay + 1), a != b
+  claim changes_after(left, right, delay)
+
+  prove every outcome: Outcome {
+    if not changes_after(left, right, delay) { a.of(outcome) == b.of(outcome) }
+  } by {
+    distances.same_members_are_equal(a.of(outcome), b.of(outcome))
+  }
 }
 
 proof fn late_start_changes_nothing(found: Outcomes, left: Move, right: Move, delay: Delay) {

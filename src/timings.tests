@@ -12,6 +12,8 @@ test "each delay is in one row, even long after a move has ended" (
   right: TinyMove,
 ) {
   rows = timings(left.move(), right.move())
+  expect rows.all(row => (row.first else -99) <= (row.last else 99))
+  for i in 1..rows.size { expect rows[i - 1].outcomes != rows[i].outcomes }
   for delay in -12..=12 {
     covering = rows.filter(row => (row.first else delay) <= delay <= (row.last else delay))
     expect covering.map(row => row.outcomes) == [pairing.outcomes(left.move(), right.move(), delay)]
