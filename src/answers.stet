@@ -19,6 +19,10 @@ pub spec fn can_answer(move: Move, reply: Move, reaction: Int, distance: Int) ->
   }
 }
 
+pub spec fn works(move: Move, reply: Move, reaction: Int) -> Bool {
+  any d in 0..endless { can_answer(move, reply, reaction, d) }
+}
+
 pub data Answer {
   reply: Text,
   distances: Distances,  // where it wins with some delay
@@ -37,6 +41,13 @@ pub spec fn describes(answer: Answer, move: Move, reply: Move, reaction: Int) ->
     }
 }
 
+// There's one answer for each of the replies that work, in the same order.
+pub spec fn offers(answers: [Answer], move: Move, replies: [Move], reaction: Int) -> Bool {
+  working = replies.filter(reply => works(move, reply, reaction))
+  answers.size == working.size
+    and every i in 0..answers.size { describes(answers[i], move, working[i], reaction) }
+}
+
 fn try_reply(move: Move, threat: Distances, reply: Move, reaction: Reaction) -> Answer? {
   proved require every d in 0..endless { threat.has(d) == hits(move, reply.before, d) }
   claim if result is some(answer) {
@@ -44,6 +55,8 @@ fn try_reply(move: Move, threat: Distances, reply: Move, reaction: Reaction) -> 
   } else {
     every d in 0..endless { not can_answer(move, reply, reaction, d) }
   }
+
+  claim (result is not none) == works(move, reply, reaction)
 
   var distances = Distances(), at_latest = Distances(), latest: Delay = reaction
   for delay in reaction..move.poses.size {
@@ -76,6 +89,7 @@ fn try_reply(move: Move, threat: Distances, reply: Move, reaction: Reaction) -> 
   }
 
   if at_latest.spans.is_empty() { return none }
+  prove at_latest.has(at_latest.spans[0].from)
   Answer { reply: reply.name, distances, latest, at_latest }
 }
 
@@ -103,6 +117,9 @@ pub fn find(move: Move, opponent: Fighter, reaction: Reaction) -> Findings {
     any reply in opponent.moves { describes(answer, move, reply, reaction) }
   }
 
+  // Every reply that works is offered, once and in the file's order, and no other is.
+  claim offers(result.answers, move, opponent.moves, reaction)
+
   // A move is said to have no answer just when it's a threat, and no reply ever beats it.
   claim result.has_no_answer()
     == (not result.reach.is_empty() and every reply in opponent.moves {
@@ -117,6 +134,8 @@ pub fn find(move: Move, opponent: Fighter, reaction: Reaction) -> Findings {
         == (threat.has(d)
           and every i in 0..at { not can_answer(move, opponent.moves[i], reaction, d) })
     }
+
+    invariant offers(answers, move, opponent.moves[..at], reaction)
 
     answer = try_reply(move, threat, reply, reaction) else continue
     unanswered = unanswered.difference(answer.distances)

@@ -9,6 +9,12 @@ test "a quicker move answers a slow one, but only as far as it reaches" {
   expect not found.has_no_answer()
 }
 
+test "a reply is offered even if the ones before it already cover its distances" {
+  replies = [punch("kick", 1, 60), punch("slow", 9, 60), punch("jab", 2, 30), punch("copy", 2, 30)]
+  found = find(punch("swing", 5, 60), fighter(replies), 0)
+  expect found.answers.map(answer => answer.reply) == ["kick", "jab", "copy"]
+}
+
 test "a reply that would have to start before the opponent can react isn't an answer" {
   expect not find(punch("kick", 5, 60), fighter([punch("jab", 2, 30)]), 2).has_no_answer()
   expect find(punch("kick", 5, 60), fighter([punch("jab", 2, 30)]), each(3, 99)).has_no_answer()
