@@ -1,7 +1,9 @@
 // Reads a designer's file, which describes one fighter and their moves.
+part proofs/fighters
+
 import json { Json }
 import unicode
-import ./moves { Frame, Move, Pixels, Rect, standing }
+import ./moves { Frame, Move, Pixels, Pose, Rect, is_standing, standing }
 
 pub data Fighter { stance: List<Rect>, moves: List<Move> }
   where every move in moves { move.before == standing(stance, 0) }
@@ -34,11 +36,76 @@ fn is_name(text: Str) -> Bool {
     and not text.chars.any(c => c.is_unsafe_to_print())
 }
 
+// The fighter has the file's stance, and just its moves, in order.
+spec fn is_read_from(fighter: Fighter, file: FighterEntry) -> Bool {
+  fighter.stance == file.stance
+    and fighter.moves.size == file.moves.size
+    and every i in 0..file.moves.size { follows(fighter.moves[i], file.moves[i], file.stance) }
+}
+
+// Each entry lasts for `repeat` frames, and starts when the one before it ends.
+spec fn follows(move: Move, written: MoveEntry, stance: [Rect]) -> Bool {
+  entries = written.frames
+  move.name == written.name
+    and is_standing(move.before, stance, 0)
+    and is_standing(move.after, stance, advance(entries))
+    and move.poses.size == duration(entries)
+    and every i, entry in entries {
+      every frame in duration(entries[..i])..duration(entries[..i]) + entry.repeat {
+        0 <= frame < move.poses.size
+          and has_moved(move.poses[frame], entries[..i], entry, frame - duration(entries[..i]) + 1)
+          and has_boxes_of(move.poses[frame], entry, stance)
+      }
+    }
+}
+
+spec fn duration(entries: [FrameEntry]) -> Int { entries.sum(entry => entry.repeat) }
+spec fn advance(entries: [FrameEntry]) -> Int { entries.sum(entry => entry.repeat * entry.forward) }
+spec fn rise(entries: [FrameEntry]) -> Int { entries.sum(entry => entry.repeat * entry.up) }
+
+// The fighter has made all the earlier entries' movement, and this one's so many times.
+spec fn has_moved(pose: Pose, earlier: [FrameEntry], entry: FrameEntry, times: Int) -> Bool {
+  pose.x == advance(earlier) + times * entry.forward and pose.y == rise(earlier) + times * entry.up
+}
+
+// Only a `hurt` that's left out stands for the stance. An empty one has nothing to be struck.
+spec fn has_boxes_of(pose: Pose, entry: FrameEntry, stance: [Rect]) -> Bool {
+  pose.hit == entry.hit
+    and if entry.invulnerable {
+      pose.hurt.is_empty()
+    } else if entry.hurt is some(own) {
+      pose.hurt == own
+    } else {
+      pose.hurt == stance
+    }
+}
+
+spec fn has_unique_names(file: FighterEntry) -> Bool {
+  every j in 0..file.moves.size {
+    every i in 0..j { file.moves[i].name != file.moves[j].name }
+  }
+}
+
 pub fn parse(source: [u8]) -> Fighter {
+  // A file is accepted just when it's well formed and no two of its moves share a name.
+  claim if json.decode_strict<FighterEntry>(source) returns file and has_unique_names(file) {
+    succeeds and is_read_from(result, file)
+  } else {
+    fails
+  }
+
   entry = json.decode_strict<FighterEntry>(source) catch e { fail Invalid { message: "{e}" } }
 
   var names = Set<Text>()
-  for move in entry.moves {
+  for at, move in entry.moves {
+    invariant every name: Text {
+      names.has(name) == any i in 0..at { entry.moves[i].name == name }
+    }
+
+    invariant every j in 0..at {
+      every i in 0..j { entry.moves[i].name != entry.moves[j].name }
+    }
+
     if names.has(move.name) {
       fail Invalid { message: "two moves are named \"{move.name}\"" }
     }
@@ -50,8 +117,13 @@ pub fn parse(source: [u8]) -> Fighter {
 }
 
 fn MoveEntry.expand(self, stance: [Rect]) -> Move {
+  claim follows(result, self, stance)
+
   var frames = List<Frame>()
-  for entry in @frames {
+  for at, entry in @frames {
+    invariant spells_out(frames, @frames[..at], stance)
+
+    spec before = frames
     frames.grow_by(entry.repeat, Frame {
       hit: entry.hit,
       hurt: entry.hurt else copy stance,
@@ -59,11 +131,16 @@ fn MoveEntry.expand(self, stance: [Rect]) -> Move {
       up: entry.up,
       invulnerable: entry.invulnerable,
     })
+
+    proof one_more_entry(before, frames, @frames[..at + 1], stance)
   }
 
   Move(@name, stance, frames)
 }
 
 pub fn Fighter.move_named(self, name: Str) -> read Move? {
+  claim (result is not none) == @moves.any(move => move.name == name)
+  claim if result is some(move) { move.name == name and @moves.has(move) }
+
   @moves.first_where(move => move.name == name)
 }

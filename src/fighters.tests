@@ -1,4 +1,4 @@
-import ./moves { Pose }
+import ./sample_files { TinyFile }
 import ./samples { body }
 
 fn file_with(moves: Str) -> Text {
@@ -33,6 +33,19 @@ test "an entry repeats with its movement, and has the stance's boxes unless it g
       hurt: [Rect { x: 5, y: 6, w: 7, h: 8 }],
     },
   ]
+}
+
+test "a key that's left out has its default" (file: TinyFile) {
+  read_moves = parse(file.text()).moves
+  expect read_moves.map(move => move.name) == sample_files.names[..file.roster.size]
+  expect read_moves.map(move => (move.before, move.poses, move.after))
+    == file.moves().map(tiny => tiny.move()).map(move => (move.before, move.poses, move.after))
+}
+
+test "a `hurt` of null is left out, and an invulnerable frame ignores its own boxes" {
+  expect parse(with_frame(`{"hurt": null}`)).moves[0].poses[0].hurt == [body]
+  shielded = `{"invulnerable": true, "hurt": [{"x": 5, "y": 6, "w": 7, "h": 8}]}`
+  expect parse(with_frame(shielded)).moves[0].poses[0].hurt.is_empty()
 }
 
 test "a mistake in a frame is refused with its place" {

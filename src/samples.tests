@@ -24,11 +24,11 @@ pub data TinyFrame {
   invulnerable: Bool,
 }
 
-pub type TinyFrames = List<TinyFrame> where it.size <= 5
+pub type TinyFrames = List<TinyFrame> where it.size <= 6
 pub data TinyMove { stance: TinyRect, frames: TinyFrames }
 
 // No two tiny moves can meet from this far apart.
-pub const out_of_reach = 44
+pub const out_of_reach = 50
 
 fn rects(pair: (TinyRect?, TinyRect?)) -> List<Rect> {
   [pair.0, pair.1].filter_map(box => box.map(it => Rect { x: it.x, y: it.y, w: it.w, h: it.h }))

@@ -1,0 +1,68 @@
+// Small fighters' files for the tests, and what README.md says that each one means.
+import ./samples { Step, TinyFrame, TinyMove, TinyRect }
+
+pub type Boxes = (TinyRect?, TinyRect?)
+pub type Repeat = Int where 1 <= it <= 2
+pub type Rise = Int where -1 <= it <= 1
+
+// A key that's none is left out of the file.
+pub data TinyEntry {
+  repeat: Repeat?,
+  hit: Boxes?,
+  hurt: Boxes?,
+  forward: Step?,
+  up: Rise?,
+  invulnerable: Bool?,
+}
+
+pub type TinyEntries = List<TinyEntry> where 1 <= it.size <= 3
+pub type TinyRoster = List<TinyEntries> where 1 <= it.size <= 3
+pub data TinyFile { stance: TinyRect, roster: TinyRoster }
+
+// These aren't in alphabetical order, so a test notices if the file's order is lost.
+pub const names: List<Text> = ["jab", "kick", "chop"]
+
+fn object(keys: [(Str, Text?)]) -> Text {
+  "\{" + keys.filter_map(((key, value)) => value.map(it => "\"{key}\": {it}")).join(", ") + "}"
+}
+
+fn array(items: [Text]) -> Text { "[" + items.join(", ") + "]" }
+
+fn boxes_text(boxes: Boxes) -> Text {
+  array([boxes.0, boxes.1].filter_map(box => box.map(it => {
+    object([("x", "{it.x}"), ("y", "{it.y}"), ("w", "{it.w}"), ("h", "{it.h}")])
+  })))
+}
+
+fn TinyEntry.text(self) -> Text {
+  object([
+    ("repeat", @repeat.map(it => "{it}")),
+    ("hit", @hit.map(it => boxes_text(it))),
+    ("hurt", @hurt.map(it => boxes_text(it))),
+    ("forward", @forward.map(it => "{it}")),
+    ("up", @up.map(it => "{it}")),
+    ("invulnerable", @invulnerable.map(it => "{it}")),
+  ])
+}
+
+pub fn TinyFile.text(self) -> Text {
+  moves = List.filled_by(@roster.size, at => object([
+    ("name", "\"{names[at]}\""),
+    ("frames", array(@roster[at].map(entry => entry.text()))),
+  ]))
+
+  object([("stance", boxes_text((@stance, none))), ("moves", array(moves))])
+}
+
+pub fn TinyFile.moves(self) -> List<TinyMove> {
+  @roster.map(entries => TinyMove {
+    stance: @stance,
+    frames: entries.flat_map(entry => List.filled(entry.repeat else 1, TinyFrame {
+      hit: entry.hit else (none, none),
+      hurt: entry.hurt else (@stance, none),
+      forward: entry.forward else 0,
+      up: entry.up else 0,
+      invulnerable: entry.invulnerable else false,
+    })),
+  })
+}
