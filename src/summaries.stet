@@ -1,14 +1,47 @@
 // Lays out the findings about all of a fighter's moves.
 import unicode
-import ./answers { Reaction }
+import ./answers { Reaction, works }
+import ./distances { endless }
 import ./fighters { Fighter }
-import ./reach { reach }
+import ./moves { Move, Rect, standing }
+import ./reach { hits, reach }
+
+// The move misses from some distance, though it hits from both a nearer and a farther one.
+pub spec fn has_gap(move: Move, stance: [Rect]) -> Bool {
+  target = standing(stance, 0)
+  any d in 0..endless {
+    not hits(move, target, d)
+      and (any near in 0..d { hits(move, target, near) })
+      and (any far in d + 1..endless { hits(move, target, far) })
+  }
+}
+
+// The move hits an opponent who stands still, and none of their replies ever beats it there.
+pub spec fn is_unanswerable(move: Move, opponent: Fighter, reaction: Int) -> Bool {
+  (any d in 0..endless { hits(move, standing(opponent.stance, 0), d) })
+    and every reply in opponent.moves { not works(move, reply, reaction) }
+}
+
+// The report's last line names just these moves, in order.
+pub spec fn closes_with(report: [u8], fault: Str, faulty: [Move]) -> Bool {
+  if faulty.is_empty() {
+    report.ends_with("\nThere are no moves with {fault}.\n")
+  } else {
+    report.ends_with("\nMoves with {fault}: {faulty.map(move => move.name).join(", ")}\n")
+  }
+}
 
 pub fn reach_report(fighter: Fighter, opponent: Fighter) -> Text {
+  claim closes_with(result, "a gap", fighter.moves.filter(move => has_gap(move, opponent.stance)))
+
   var cells: List<List<Text>> = [["move", "reach", "gaps"]], with_gaps = List<Text>()
-  for move in fighter.moves {
+  for at, move in fighter.moves {
+    invariant with_gaps
+      == fighter.moves[..at].filter(each => has_gap(each, opponent.stance)).map(each => each.name)
+
     found = reach(move, opponent.stance)
     gaps = found.gaps()
+    prove gaps.is_empty() == not has_gap(move, opponent.stance)
     cells.push([move.name, found.text(), gaps.text()])
     if not gaps.is_empty() { with_gaps.push(move.name) }
   }
@@ -19,11 +52,24 @@ pub fn reach_report(fighter: Fighter, opponent: Fighter) -> Text {
 }
 
 pub fn answers_report(fighter: Fighter, opponent: Fighter, reaction: Reaction) -> Text {
+  claim closes_with(
+    result,
+    "no answer",
+    fighter.moves.filter(move => is_unanswerable(move, opponent, reaction)),
+  )
+
   var report =
     "An answer starts with a delay of {reaction} or more, and wins inside the move's reach.\n\n"
   var with_no_answer = List<Text>()
-  for move in fighter.moves {
+  for at, move in fighter.moves {
+    invariant with_no_answer
+      == fighter.moves[..at]
+        .filter(each => is_unanswerable(each, opponent, reaction))
+        .map(each => each.name)
+    invariant report.ends_with("\n")
+
     found = answers.find(move, opponent, reaction)
+    prove found.has_no_answer() == is_unanswerable(move, opponent, reaction)
     report += "{move.name}: {describe(found)}\n"
     if found.has_no_answer() { with_no_answer.push(move.name) }
   }

@@ -1,0 +1,31 @@
+import ./moves { Frame }
+import ./samples { body, punch }
+
+// Strikes twice, and the second box starts `apart` pixels beyond the end of the first.
+fn double(name: Str, apart: samples.Step) -> Move {
+  near = Rect { x: 0, y: 0, w: 5, h: 5 }
+  Move(name, [body], [Frame { hit: [near] }, Frame { hit: [Rect { ..near, x: 24 + apart }] }])
+}
+
+fn fighter(moves: [Move]) -> Fighter { Fighter { stance: [body], moves } }
+
+test "the moves with a gap are listed in the file's order, even for a gap of one pixel" {
+  moves = fighter([double("wide", 3), double("joined", 0), double("narrow", 1)])
+  expect reach_report(moves, moves).lines().last_items(6) == [
+    "move    reach        gaps",
+    "wide    0-14, 18-41  15-17",
+    "joined  0-38         -",
+    "narrow  0-14, 16-39  15",
+    "",
+    "Moves with a gap: wide, narrow",
+  ]
+}
+
+test "a move that's answered from one distance, or hits nobody, isn't listed as having no answer" {
+  tip = Move("tip", [body], [Frame { hit: [Rect { x: 79, y: 50, w: 1, h: 1 }], hurt: [body] }])
+  step = Move("step", [body], [Frame { forward: 3 }])
+  moves = fighter([punch("short", 1, 60), punch("long", 1, 61), step, punch("quick", 0, 99)])
+  report = answers_report(moves, fighter([tip]), 0)
+  expect report.contains("long: reaches 0-70; unanswered at 0-69\n")
+  expect report.ends_with("\nMoves with no answer: short, quick\n")
+}
