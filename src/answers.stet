@@ -103,6 +103,8 @@ pub data Findings {
 pub fn Findings.has_no_answer(self) -> Bool { not @reach.is_empty() and @answers.is_empty() }
 
 pub fn find(move: Move, opponent: Fighter, reaction: Reaction) -> Findings {
+  claim terminates
+  claim never panics
   claim every d in 0..endless {
     result.reach.has(d) == hits(move, moves.standing(opponent.stance, 0), d)
   }

@@ -1,7 +1,7 @@
 // The outcome of two moves at every distance, for one timing.
 //
 // Frames are counted from the left move's first. If the delay is negative, the right move is first.
-import ./contact { Outcome, Run, frame_outcome }
+import ./contact { Outcome, Run, frame_outcome, left_strikes, right_strikes }
 import ./distances { Distance, Distances, Span, endless }
 import ./moves { Move }
 
@@ -55,6 +55,13 @@ pub proof fn only_one_outcome(
   claim a == b
 }
 
+// The sets stop at `endless`. Nothing can land from there on, so an interval such as "105+" is true
+// of every distance, and only a miss is ever open-ended.
+pub proof fn far_apart_is_a_miss(left: Move, right: Move, delay: Int, distance: Int) {
+  require distance >= endless - 1
+  claim gives(left, right, delay, distance, :miss)
+}
+
 // Plays the moves from one distance. Returns the outcome, and how far out it's sure to stay so.
 fn play(left: Move, right: Move, delay: Delay, distance: Distance) -> Run {
   require distance < endless
@@ -77,6 +84,8 @@ fn play(left: Move, right: Move, delay: Delay, distance: Distance) -> Run {
 
 // Its time depends on the number of frames and boxes, and not on how large the distances are.
 pub fn outcomes(left: Move, right: Move, delay: Delay) -> Outcomes {
+  claim terminates
+  claim never panics
   claim every d in 0..endless {
     every outcome: Outcome {
       result.of(outcome).has(d) == gives(left, right, delay, d, outcome)
@@ -191,6 +200,52 @@ pub proof fn swapping_swaps_the_winner(
     == outcomes(right, left, -delay).of(swapped(outcome)).has(distance)
 
   rule_is_mirrored(left, right, delay, distance)
+}
+
+// The intervals themselves are the same, and not just the distances in them.
+pub proof fn swapping_changes_nothing_else(left: Move, right: Move, delay: Delay) {
+  spec found = outcomes(left, right, delay)
+  spec mirrored = outcomes(right, left, -delay)
+  claim mirrored.left == found.right and mirrored.right == found.left
+  claim mirrored.trade == found.trade and mirrored.miss == found.miss
+
+  prove every outcome: Outcome { found.of(outcome) == mirrored.of(swapped(outcome)) } by {
+    prove every d in 0..endless {
+      found.of(outcome).has(d) == mirrored.of(swapped(outcome)).has(d)
+    } by {
+      swapping_swaps_the_winner(left, right, delay, d, outcome)
+    }
+
+    distances.same_members_are_equal(found.of(outcome), mirrored.of(swapped(outcome)))
+  }
+}
+
+// Whoever loses or trades was struck on a frame that had something to be struck. That covers a
+// fighter who's invulnerable on only some frames, since those have nothing.
+pub proof fn only_the_vulnerable_are_struck(
+  left: Move,
+  right: Move,
+  delay: Delay,
+  distance: Distance,
+) {
+  require distance < endless
+
+  spec found = outcomes(left, right, delay)
+  claim if found.left.has(distance) or found.trade.has(distance) {
+    any frame: Int {
+      is_clear_before(left, right, delay, distance, frame)
+        and left_strikes(left.pose_on(frame), right.pose_on(frame - delay), distance)
+        and not right.pose_on(frame - delay).hurt.is_empty()
+    }
+  }
+
+  claim if found.right.has(distance) or found.trade.has(distance) {
+    any frame: Int {
+      is_clear_before(left, right, delay, distance, frame)
+        and right_strikes(left.pose_on(frame), right.pose_on(frame - delay), distance)
+        and not left.pose_on(frame).hurt.is_empty()
+    }
+  }
 }
 
 // A fighter who's invulnerable whenever the other strikes can't lose, or even trade.

@@ -40,6 +40,8 @@ pub spec fn changes_after(left: Move, right: Move, delay: Int) -> Bool {
 
 // Returns the timings in order of delay, with neighbors that have the same outcomes joined.
 pub fn timings(left: Move, right: Move) -> List<Timing> {
+  claim terminates
+  claim never panics
   claim leaves_none_out(result)
   claim every row in result {
     every delay: Delay {
