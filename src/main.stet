@@ -30,12 +30,26 @@ AnswerOptions is cli.Cli { reaction as "--reaction FRAMES" }
 type Failure = invalid_file(Text) | unreadable(Text) | no_such_move(Text)
 
 fn load(file: cli.File) -> Fighter {
+  claim if succeeds {
+    any io.read(path, _) returned source {
+      path == file.path() and fighters.parse(source) == result
+    }
+  }
+
   source = io.read(file.path()) catch e { fail Failure.unreadable("{e}") }
   fighters.parse(source) catch e { fail Failure.invalid_file("{file.text()}: {e.message}") }
 }
 
+spec fn is_chosen(chosen: [Move], fighter: Fighter, name: Text?) -> Bool {
+  wanted = name else return chosen == fighter.moves
+  chosen.size == 1 and chosen[0].name == wanted and fighter.moves.has(chosen[0])
+}
+
 // Returns the move with this name, or all the moves if there's no name.
 fn choose(fighter: Fighter, name: Text?) -> List<Move> {
+  claim if succeeds { is_chosen(result, fighter, name) }
+  claim fails == (name is some(sought) and not fighter.moves.any(move => move.name == sought))
+
   wanted = name else return fighter.moves
   move = fighter.move_named(wanted) else {
     names = fighter.moves.map(each => each.name).join(", ")
@@ -59,7 +73,30 @@ fn print_charts(lefts: [Move], rights: [Move]) {
 
 fn print(text: Str) { io.with_stdout(add => add(text)) }
 
+// Without `--against`, the fighter's file is the opponent's too.
+spec fn Options.names(self, own: cli.File, other: cli.File) -> Bool {
+  other == (@against else own) and match @command {
+    :chart(file, _, _) | :reach(file) | :answers(file, _) => own == file
+  }
+}
+
 fn run(options: Options) {
+  // Each command gets the fighter and the opponent that were asked for, in that order.
+  claim if succeeds {
+    any load(own) returned fighter {
+      any load(other) returned opponent {
+        options.names(own, other) and match options.command {
+          :chart(_, move, reply) => any print_charts(lefts, rights) returned _ {
+            is_chosen(lefts, fighter, move) and is_chosen(rights, opponent, reply)
+          }
+          :reach(_) => io.printed() == summaries.reach_report(fighter, opponent).bytes
+          :answers(_, asked) =>
+            io.printed() == summaries.answers_report(fighter, opponent, asked.reaction).bytes
+        }
+      }
+    }
+  }
+
   fighter = match options.command {
     :chart(file, _, _) | :reach(file) | :answers(file, _) => load(file)
   }

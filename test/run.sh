@@ -31,3 +31,11 @@ expect_text err 'no such file or folder'
 
 expect_exit 0 "$PROGRAM" --help
 expect_text out usage
+
+# Output that can't be written mustn't pass for a report with nothing in it.
+if [ -c /dev/full ]; then
+  for command in chart reach answers; do
+    expect_exit 101 sh -c '"$0" "$1" fighter.json > /dev/full' "$PROGRAM" "$command"
+    expect_text err 'the output is incomplete'
+  done
+fi
