@@ -1,5 +1,8 @@
 // These tests run the real main on a simulated machine.
 import server/scenarios { CommandResult, run_command, start_command }
+import ./sample_files { TinyFile, names }
+import ./sample_reports { Lines, answers_lines, cells, chart_lines, reach_lines }
+import ./samples { Level }
 
 const karate: Str = embed "../examples/karate.json"
 const staff: Str = embed "../examples/staff.json"
@@ -127,4 +130,38 @@ test "a reader that goes away ends the tool with 141" with scenarios {
     process.close_output()
     expect process.wait_for_exit(1m) == 141
   })
+}
+
+// Runs a command on two generated files, and checks that it prints these lines and nothing else.
+fn expect_report(arguments: Str, fighter: TinyFile, opponent: TinyFile, expected: Lines) {
+  files = [("own.json", fighter.text()), ("other.json", opponent.text())]
+  scenarios.run(main, autostart: false, files: files.map(x => (x.0, x.1.bytes)), () => {
+    done = run_command("{arguments} --against other.json")
+    expect (done.exit_code, done.stderr) == (0, "")
+    expect cells(done.stdout) == expected
+  })
+}
+
+test "reach prints what the model finds" (fighter: TinyFile, opponent: TinyFile) with scenarios {
+  expect_report("reach own.json", fighter, opponent, reach_lines(fighter, opponent))
+}
+
+test "answers prints what the model finds" (fighter: TinyFile, opponent: TinyFile, reaction: Level)
+    with scenarios {
+  expected = answers_lines(fighter, opponent, reaction)
+  expect_report("answers own.json --reaction {reaction}", fighter, opponent, expected)
+}
+
+test "chart prints what the model finds" (fighter: TinyFile, opponent: TinyFile) with scenarios {
+  last = fighter.roster.size - 1
+  var expected: Lines = []
+  for at, reply in opponent.moves() {
+    expected.push(["{names[last]} (left) against {names[at]} (right)"])
+    expected.push([
+      "The delay is how many frames later the right one starts. Distances are in pixels.",
+    ])
+    expected.append(chart_lines(fighter.moves()[last], reply))
+  }
+
+  expect_report("chart own.json {names[last]}", fighter, opponent, expected)
 }
