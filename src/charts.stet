@@ -33,6 +33,10 @@ data Scale { pixels: Int, columns: Int }
 
 // Picks the finest round scale that shows everything up to `farthest`, and a column beyond it.
 fn scale_for(farthest: Int) -> Scale {
+  // The last column starts where everything misses, so no contact falls off the chart.
+  claim (result.columns - 1) * result.pixels >= farthest
+  claim result.pixels >= 1 and result.columns <= max_columns
+
   var power = 1
   loop {
     for pixels in [power, 2 * power, 3 * power, 4 * power, 5 * power] {

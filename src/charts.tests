@@ -27,6 +27,22 @@ test "an interval that's narrower than a column is marked" {
   expect bar(found, Scale { pixels: 10, columns: 7 }) == "LLLL*.."
 }
 
+test "a chart that hides an interval says so in its legend" {
+  chart = range_chart(timings.timings(punch("jab", 0, 991), punch("kick", 1, 992)))
+  expect chart.contains("L*.")
+  expect chart.ends_with("= trade  . miss  * finer detail below\n")
+}
+
+test scale_for {
+  0                 => Scale { pixels: 1, columns: 10 }
+  59                => Scale { pixels: 1, columns: 60 }
+  60                => Scale { pixels: 2, columns: 40 }
+  119               => Scale { pixels: 3, columns: 50 }
+  295               => Scale { pixels: 5, columns: 60 }
+  296               => Scale { pixels: 10, columns: 40 }
+  2_000_000_000_000 => Scale { pixels: 40_000_000_000, columns: 60 }
+}
+
 test "long numbers on the axis don't run together" {
   expect axis(Scale { pixels: 100_000_000, columns: 40 })
     == "0         1000000000          3000000000"

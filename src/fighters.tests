@@ -67,7 +67,7 @@ test "a file needs moves, and each needs frames and a name of its own" {
   expect complaint(file_with(`{"name": "a", "frames": [{}]}, {"name": "a", "frames": [{}]}`))
     == `two moves are named "a"`
 
-  name = each("", " a", `a\u001b`, `a\nb`)
+  name = each("", " a", "a ", `\u00a0a`, `a\u001b`, `a\nb`)
   expect complaint(file_with(`{"frames": [{}], "name": "` + name + `"}`))
     == `"moves[0].name": must be printable text, with no space at either end`
 }

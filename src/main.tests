@@ -6,6 +6,7 @@ import ./samples { Level }
 
 const karate: Str = embed "../examples/karate.json"
 const staff: Str = embed "../examples/staff.json"
+const readme: Str = embed "../README.md"
 
 fn with_tool(scene: fn()) {
   files = [("karate.json", karate), ("staff.json", staff), ("empty.json", "\{}")]
@@ -37,6 +38,21 @@ test "chart draws a pairing, and then gives its exact distances" with scenarios 
 
         """,
     }
+  })
+}
+
+test "the chart in README.md is the one that's printed" with scenarios {
+  with_tool(() => {
+    expect readme.contains("```text\n{run_command("chart karate.json jab axe-kick").stdout}```")
+  })
+}
+
+test "several charts are each whole, with a blank line between them" with scenarios {
+  with_tool(() => {
+    expect run_command("chart staff.json thrust").stdout
+      == run_command("chart staff.json thrust thrust").stdout
+        + "\n"
+        + run_command("chart staff.json thrust butt-strike").stdout
   })
 }
 
@@ -104,6 +120,7 @@ test "answers lists what beats each move, and the moves that nothing beats" with
 
     expect run_command("answers karate.json").stdout
       .ends_with("There are no moves with no answer.\n")
+    expect run_command("answers karate.json") == run_command("answers karate.json --reaction 0")
     expect run_command("answers karate.json --reaction -1").exit_code == 2
   })
 }
