@@ -13,6 +13,8 @@ SPEC.md is silent on these. Each says what the program does today.
   After the move they stand on the ground, as far forward or back as it took them.
 - **Do bodies block each other?** No. Distances start at 0, the stage has no walls, and fighters pass
   through each other without turning around.
+- **May a move's name have a comma?** Yes. The closing lists put commas between names, so one move
+  named "a, b" reads there like two. The lines above the list tell them apart.
 
 ## Rules that must always hold
 1. Every whole-pixel distance has exactly one outcome, for a given pairing and timing.
@@ -20,9 +22,11 @@ SPEC.md is silent on these. Each says what the program does today.
    earliest contact decides it, and it's a trade just when both strike on that frame.
 3. Swapping the fighters and mirroring the stage swaps the winner and changes nothing else.
 4. Nobody is struck on a frame on which they're invulnerable.
-5. No relative start time is left out.
+5. Every relative start time is in exactly one row, and no two neighboring rows have the same outcomes.
 6. Every gap in a move's reach is pointed out, however narrow, and nothing else is called a gap.
-7. A move is listed as having no answer just when it has none, and an answer that's offered works.
+7. A move is listed as having no answer just when it has none, and a reply is offered as an answer
+   just when it works.
+8. A move's frames are just those that its file's entries describe.
 
 ## Other rules
 - Two boxes that strike don't clash. Only a strike on a box that can be struck is a contact.
@@ -30,5 +34,7 @@ SPEC.md is silent on these. Each says what the program does today.
 - A move that never hits an opponent who stands still, such as a backstep, isn't listed as having no
   answer. It may still be an answer to another move.
 - A file needs at least one move, and a move at least one frame. An unknown key is refused.
+- `"hurt": null` is the same as leaving `hurt` out. `invulnerable` overrides a frame's own `hurt`.
+- Moves and answers are listed in their file's order.
 - A move's name is unique in its file, and is printable text with no space at either end.
 - Nothing is printed if a file or a move's name is refused. Lost output exits with 101.

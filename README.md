@@ -81,21 +81,44 @@ compared. A strike lands if it shares a pixel with a box that can be struck, so 
 miss. NOTES.md has the other rules.
 
 ## What's proved
-These hold for all moves, delays and distances, starting from the frames that were read:
+These hold for all files and distances, and for all delays up to 2^56 frames either way:
 
-- Every distance has exactly one outcome for a pairing and timing. It's that of the earliest frame on
-  which a strike lands, a trade if both land then, and a miss if none ever does.
-- Swapping the fighters and mirroring the stage swaps the winner, and changes no distance.
-- A fighter can't be struck on an invulnerable frame.
-- A chart's rows leave out no delay, and each row's intervals are right for every delay in it.
-- A reach is just the distances that hit a standing opponent, and its gaps are just the misses that
-  have a hit on both sides.
-- Each answer that's offered wins where it says, and wins with no longer delay than it says. A
-  distance is called unanswered, or a move is said to have no answer, just when no reply wins there.
+- **Frames.** Once its JSON is decoded, a file is accepted just when no two moves share a name. Each
+  move then has just the frames that its entries describe: each entry `repeat` times, moving every
+  time, with the stance's boxes if `hurt` is left out, and none if it's `[]` or `invulnerable`.
+- **Outcomes.** Every distance has exactly one outcome for a pairing and timing. It's that of the
+  earliest frame on which a strike lands, a trade if both land then, and a miss if none ever does. A
+  strike lands just when it shares a pixel with a box that can be struck.
+- **Sides.** Swapping the fighters and mirroring the stage swaps the winner, and changes no interval.
+- **Invulnerability.** Neither fighter can be struck on an invulnerable frame.
+- **Rows.** Each delay is in exactly one of a chart's rows, and that row's intervals are right for
+  it. The rows are in order, none is empty, and one only ends where an outcome changes.
+- **Reach.** A reach is just the distances that hit a standing opponent, and its gaps are just the
+  misses that have a hit on both sides.
+- **Answers.** Every reply that works is offered, once and in the file's order, and no other is.
+  Each wins just where it says, and its latest delay is the last that works. A distance in the reach
+  is called unanswered just when no reply wins there.
+- **Closing lists.** The last line that `reach` prints names just the moves with a gap. That of
+  `answers` names just the moves that hit a standing opponent and have no answer. Both keep the
+  file's order.
+- **Commands.** Each uses the fighter, opponent, moves and reaction that its parsed options name.
+- Working out a chart's rows or a move's answers always ends, with no panic, given enough memory.
 
-Reading the file (with `repeat` and the defaults), the command line, and drawing and printing the
-results are only tested. So is that every reply that works is offered. The tests also compare the
-results with a model that plays the moves pixel by pixel.
+### Where the proofs stop
+They start from the decoded JSON and the parsed options. Apart from the closing lists, they end at
+the rows, intervals and answers, before those are turned into text. So these are only tested:
 
+- Decoding a file: its keys, ranges and names, and the defaults other than `hurt`'s.
+- Parsing the command line, the error messages and the exit codes.
+- Writing intervals, tables and each move's heading, printing a chart for each pairing, and drawing
+  it. Of the drawing, it's only proved that the scale reaches the distance that it's asked to.
+
+The tests run all three commands on small generated files, and compare every line with a model that
+plays the moves pixel by pixel. Scripts run a roster of 100 moves, and the largest numbers.
+
+One limit is checked as the program runs: it panics if a move travels more than 2^60 pixels, which
+takes over a billion frames.
+
+## Speed
 Time grows with the number of pairings, frames and boxes, and not with the distances. With 100 moves
 of 60 frames and four boxes of each kind, `answers` takes about 7 seconds, and all 10,000 charts 17.
