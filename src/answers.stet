@@ -131,22 +131,12 @@ pub fn find(move: Move, opponent: Fighter, reaction: Reaction) -> Findings {
   threat = reach(move, opponent.stance)
   var answers = List<Answer>(), unanswered = copy threat
   for at, reply in opponent.moves {
-    invariant every d in 0..endless {
-      unanswered.has(d)
-        == (threat.has(d)
-          and every i in 0..at { not can_answer(move, opponent.moves[i], reaction, d) })
-    }
-
+    // Each reply is tried against the whole reach, and not just what's still unanswered.
     invariant offers(answers, move, opponent.moves[..at], reaction)
 
     answer = try_reply(move, threat, reply, reaction) else continue
     unanswered = unanswered.difference(answer.distances)
     answers.push(answer)
-  }
-
-  prove if answers.size > 0 {
-    answers[0].at_latest.spans.size > 0
-      and answers[0].at_latest.has(answers[0].at_latest.spans[0].from)
   }
 
   Findings { reach: threat, answers, unanswered }

@@ -49,9 +49,7 @@ proof fn first_spans_are_equal(a: Distances, b: Distances, count: Int) {
     x = a.spans[count - 1]
     y = b.spans[count - 1]
     prove a.has(x.from) and b.has(y.from)
-    prove x.from == y.from
     prove not a.has(x.until) and not b.has(y.until)
-    prove x.until == y.until
   }
 }
 

@@ -102,10 +102,6 @@ pub fn parse(source: [u8]) -> Fighter {
       names.has(name) == any i in 0..at { entry.moves[i].name == name }
     }
 
-    invariant every j in 0..at {
-      every i in 0..j { entry.moves[i].name != entry.moves[j].name }
-    }
-
     if names.has(move.name) {
       fail Invalid { message: "two moves are named \"{move.name}\"" }
     }

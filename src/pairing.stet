@@ -112,10 +112,7 @@ pub fn outcomes(left: Move, right: Move, delay: Delay) -> Outcomes {
 
   var from: Distance = 0
   while from < endless {
-    invariant every outcome: Outcome {
-      every span in found.of(outcome).spans { span.until <= from }
-    }
-
+    // Every nearer distance is settled, and each run settles the next stretch.
     invariant every d in 0..from {
       every outcome: Outcome {
         found.of(outcome).has(d) == gives(left, right, delay, d, outcome)

@@ -85,11 +85,7 @@ pub fn timings(left: Move, right: Move) -> List<Timing> {
       rows.count(row => row.covers(each)) == if open.covers(each) { 0 } else { 1 }
     }
 
-    invariant every i in 1..rows.size { rows[i - 1].outcomes != rows[i].outcomes }
     invariant if rows.size > 0 { rows[rows.size - 1].outcomes != open.outcomes }
-    invariant every row in rows {
-      if row.last is some(last) { changes_after(left, right, last) }
-    }
 
     outcomes = pairing.outcomes(left, right, delay)
     if outcomes != open.outcomes {

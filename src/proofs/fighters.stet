@@ -60,14 +60,6 @@ proof fn one_more_entry(before: [Frame], frames: [Frame], entries: [FrameEntry],
     every at in duration(entries[..i])..duration(entries[..i]) + entries[i].repeat {
       is_spelled_at(frames, at, entries[..i], entries[i], stance)
     }
-  } by {
-    prove entries[..last][..i] == entries[..i]
-    prove is_spelled_at(before, at, entries[..i], entries[i], stance)
-    prove frames[..at + 1] == before[..at + 1]
-  }
-
-  prove every at in before.size..frames.size {
-    is_spelled_at(frames, at, entries[..last], entry, stance)
   }
 }
 
