@@ -22,7 +22,7 @@ SPEC.md is silent on these. Each says what the program does today.
    earliest contact decides it, and it's a trade just when both strike on that frame.
 3. Swapping the fighters and mirroring the stage swaps the winner and changes nothing else.
 4. Nobody is struck on a frame on which they're invulnerable.
-5. Every relative start time is in exactly one row, and no two neighboring rows have the same outcomes.
+5. Every relative start time is in exactly one row, and neighboring rows differ in their outcomes.
 6. Every gap in a move's reach is pointed out, however narrow, and nothing else is called a gap.
 7. A move is listed as having no answer just when it has none, and a reply is offered as an answer
    just when it works.

@@ -85,7 +85,8 @@ These hold for all files and distances, and for all delays up to 2^56 frames eit
 
 - **Frames.** Once its JSON is decoded, a file is accepted just when no two moves share a name. Each
   move then has just the frames that its entries describe: each entry `repeat` times, moving every
-  time, with the stance's boxes if `hurt` is left out, and none if it's `[]` or `invulnerable`.
+  time. A frame has the stance's boxes if `hurt` is left out, and nothing to be struck if `hurt` is
+  `[]` or the frame is `invulnerable`.
 - **Outcomes.** Every distance has exactly one outcome for a pairing and timing. It's that of the
   earliest frame on which a strike lands, a trade if both land then, and a miss if none ever does. A
   strike lands just when it shares a pixel with a box that can be struck.
@@ -116,8 +117,9 @@ the rows, intervals and answers, before those are turned into text. So these are
 The tests run all three commands on small generated files, and compare every line with a model that
 plays the moves pixel by pixel. Scripts run a roster of 100 moves, and the largest numbers.
 
-One limit is checked as the program runs: it panics if a move travels more than 2^60 pixels, which
-takes over a billion frames.
+Reading a file and laying out the results aren't proved free of panics. Their sums and indexes are
+checked as the program runs. For instance, it would panic if a move traveled more than 2^60 pixels,
+which takes over a billion frames.
 
 ## Speed
 Time grows with the number of pairings, frames and boxes, and not with the distances. With 100 moves
