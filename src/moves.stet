@@ -58,7 +58,12 @@ pub fn Move.new(name: Str, stance: [Rect], frames: [Frame]) -> Move {
   Move { name, before: standing(stance, 0), poses, after: standing(stance, x) }
 }
 
-pub fn standing(stance: [Rect], x: Offset) -> Pose { Pose { x, y: 0, hit: [], hurt: stance } }
+pub fn standing(stance: [Rect], x: Offset) -> Pose {
+  // The claims about reach and answers call this, so a slip here would change them too.
+  claim is_standing(result, stance, x)
+
+  Pose { x, y: 0, hit: [], hurt: stance }
+}
 
 pub spec fn is_standing(pose: Pose, stance: [Rect], x: Int) -> Bool {
   pose.x == x and pose.y == 0 and pose.hit.is_empty() and pose.hurt == stance

@@ -112,6 +112,11 @@ pub fn outcomes(left: Move, right: Move, delay: Delay) -> Outcomes {
 
   var from: Distance = 0
   while from < endless {
+    // Spans are added in order. The proof is several times slower without this.
+    invariant every outcome: Outcome {
+      every span in found.of(outcome).spans { span.until <= from }
+    }
+
     // Every nearer distance is settled, and each run settles the next stretch.
     invariant every d in 0..from {
       every outcome: Outcome {
