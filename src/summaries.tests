@@ -29,3 +29,10 @@ test "a move that's answered from one distance, or hits nobody, isn't listed as 
   expect report.contains("long: reaches 0-70; unanswered at 0-69\n")
   expect report.ends_with("\nMoves with no answer: short, quick\n")
 }
+
+test "a move with a comma in its name doesn't read as two other moves" {
+  singles = fighter([double("1", 1), double("2", 1), double("1, 2", 0)])
+  expect reach_report(singles, singles).ends_with("\nMoves with a gap: 1, 2\n")
+  string = fighter([double("1", 0), double("2", 0), double("1, 2", 1)])
+  expect reach_report(string, string).ends_with("\nMoves with a gap: \"1, 2\"\n")
+}
