@@ -1,4 +1,5 @@
 // These tests run the real main on a simulated machine.
+import json
 import server/scenarios { CommandResult, run_command, start_command }
 import ./sample_files { TinyFile, names }
 import ./sample_reports { Lines, answers_lines, cells, chart_lines, reach_lines }
@@ -181,4 +182,57 @@ test "chart prints what the model finds" (fighter: TinyFile, opponent: TinyFile)
   }
 
   expect_report("chart own.json {names[last]}", fighter, opponent, expected)
+}
+
+// Splits a list as its reader would: at each comma that isn't between quotes.
+fn read_list(list: Str) -> List<Text> {
+  var items: List<Text> = [""], is_quoted = false, is_escaped = false
+  for c in list.chars {
+    if c == ',' and not is_quoted {
+      items.push("")
+      continue
+    }
+
+    if c == '"' and not is_escaped { is_quoted = not is_quoted }
+    is_escaped = is_quoted and c == '\\' and not is_escaped
+    items[items.size - 1].push_char(c)
+  }
+
+  items.map(item => item.trim()).map(item => {
+    if item.starts_with("\"") { json.decode<Text>(item) } else { "{item}" }
+  })
+}
+
+// Each of these moves has a gap, and no answer.
+fn file_naming(moves: [Text]) -> Text {
+  boxes = `[{"x": 0, "y": 0, "w": 1, "h": 1}, {"x": 5, "y": 0, "w": 1, "h": 1}]`
+  entries =
+    moves.map(name => `{"name": ` + json.quote(name) + `, "frames": [{"hit": ` + boxes + "}]}")
+  `{"stance": [{"x": 0, "y": 0, "w": 1, "h": 1}], "moves": [` + entries.join(", ") + "]}"
+}
+
+table Piece | spelling: Str {
+  letter    | "a"
+  comma     | ","
+  separator | ", b"
+  quote     | "\""
+  backslash | "\\"
+}
+
+type Spelling = List<Piece> where 1 <= it.size <= 4
+type Spellings = List<Spelling> where 1 <= it.size <= 4
+
+test "each list of moves reads back as just those moves" (drawn: Spellings) with scenarios {
+  moves = Set.of(drawn.map(pieces => pieces.map(piece => piece.spelling).join(""))).keys()
+  file = file_naming(moves)
+  scenarios.run(main, autostart: false, files: [("own.json", file.bytes)], () => {
+    for (printed, heading) in [
+      (run_command("reach own.json").stdout, "Moves with a gap: "),
+      (run_command("answers own.json").stdout, "Moves with no answer: "),
+      (run_command("chart own.json missing").stderr, "The moves are: "),
+    ] {
+      list = printed.cut_text(heading).1 else panic("every move is listed")
+      expect read_list(list) == moves
+    }
+  })
 }
