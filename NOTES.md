@@ -13,8 +13,6 @@ SPEC.md is silent on these. Each says what the program does today.
   After the move they stand on the ground, as far forward or back as it took them.
 - **Do bodies block each other?** No. Distances start at 0, the stage has no walls, and fighters pass
   through each other without turning around.
-- **May a move's name have a comma?** Yes. The closing lists put commas between names, so one move
-  named "a, b" reads there like two. The lines above the list tell them apart.
 
 ## Rules that must always hold
 1. Every whole-pixel distance has exactly one outcome, for a given pairing and timing.
@@ -37,4 +35,6 @@ SPEC.md is silent on these. Each says what the program does today.
 - `"hurt": null` is the same as leaving `hurt` out. `invulnerable` overrides a frame's own `hurt`.
 - Moves and answers are listed in their file's order.
 - A move's name is unique in its file, and is printable text with no space at either end.
+- A list of moves has commas between the names, so a name with a comma or a double quote is written
+  there in quotes, as in JSON.
 - Nothing is printed if a file or a move's name is refused. Lost output exits with 101.

@@ -2,7 +2,7 @@
 part proofs/fighters
 
 import json { Json }
-import unicode
+import ./move_names { Name }
 import ./moves { Frame, Move, Pixels, Pose, Rect, is_standing, standing }
 
 pub data Fighter { stance: List<Rect>, moves: List<Move> }
@@ -25,16 +25,9 @@ data FrameEntry is Json {
 
 type MoveEntries = List<MoveEntry> where it.size > 0, "needs at least one move"
 type FrameEntries = List<FrameEntry> where it.size > 0, "needs at least one frame"
-type Name = Text where is_name(it), "must be printable text, with no space at either end"
 
 // This keeps a slip of the finger from filling memory. A move may have any number of entries.
 type Repeat = Int where 1 <= it <= 1000
-
-fn is_name(text: Str) -> Bool {
-  not text.is_empty()
-    and unicode.trim(text) == text
-    and not text.chars.any(c => c.is_unsafe_to_print())
-}
 
 // The fighter has the file's stance, and just its moves, in order.
 spec fn is_read_from(fighter: Fighter, file: FighterEntry) -> Bool {

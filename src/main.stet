@@ -5,6 +5,7 @@ import system
 import ./answers
 import ./charts
 import ./fighters { Fighter }
+import ./move_names { listed }
 import ./moves { Move }
 import ./summaries
 
@@ -52,7 +53,7 @@ fn choose(fighter: Fighter, name: Text?) -> List<Move> {
 
   wanted = name else return fighter.moves
   move = fighter.move_named(wanted) else {
-    names = fighter.moves.map(each => each.name).join(", ")
+    names = fighter.moves.map(each => listed(each.name)).join(", ")
     fail Failure.no_such_move("no move is named \"{wanted}\". The moves are: {names}")
   }
 

@@ -3,6 +3,7 @@ import unicode
 import ./answers { Reaction, works }
 import ./distances { endless }
 import ./fighters { Fighter }
+import ./move_names { listed }
 import ./moves { Move, Rect, standing }
 import ./reach { hits, reach }
 
@@ -27,7 +28,7 @@ pub spec fn closes_with(report: [u8], fault: Str, faulty: [Move]) -> Bool {
   if faulty.is_empty() {
     report.ends_with("\nThere are no moves with {fault}.\n")
   } else {
-    report.ends_with("\nMoves with {fault}: {faulty.map(move => move.name).join(", ")}\n")
+    report.ends_with("\nMoves with {fault}: {faulty.map(move => listed(move.name)).join(", ")}\n")
   }
 }
 
@@ -36,14 +37,15 @@ pub fn reach_report(fighter: Fighter, opponent: Fighter) -> Text {
 
   var cells: List<List<Text>> = [["move", "reach", "gaps"]], with_gaps = List<Text>()
   for at, move in fighter.moves {
-    invariant with_gaps
-      == fighter.moves[..at].filter(each => has_gap(each, opponent.stance)).map(each => each.name)
+    invariant with_gaps == fighter.moves[..at]
+      .filter(each => has_gap(each, opponent.stance))
+      .map(each => listed(each.name))
 
     found = reach(move, opponent.stance)
     gaps = found.gaps()
     prove gaps.is_empty() == not has_gap(move, opponent.stance)
     cells.push([move.name, found.text(), gaps.text()])
-    if not gaps.is_empty() { with_gaps.push(move.name) }
+    if not gaps.is_empty() { with_gaps.push(listed(move.name)) }
   }
 
   "A move's reach is the distances from which it hits an opponent who stands still.\n\n"
@@ -65,13 +67,13 @@ pub fn answers_report(fighter: Fighter, opponent: Fighter, reaction: Reaction) -
     invariant with_no_answer
       == fighter.moves[..at]
         .filter(each => is_unanswerable(each, opponent, reaction))
-        .map(each => each.name)
+        .map(each => listed(each.name))
     invariant report.ends_with("\n")
 
     found = answers.find(move, opponent, reaction)
     prove found.has_no_answer() == is_unanswerable(move, opponent, reaction)
     report += "{move.name}: {describe(found)}\n"
-    if found.has_no_answer() { with_no_answer.push(move.name) }
+    if found.has_no_answer() { with_no_answer.push(listed(move.name)) }
   }
 
   report + "{verdict("no answer", with_no_answer)}\n"
