@@ -236,3 +236,25 @@ test "each list of moves reads back as just those moves" (drawn: Spellings) with
     }
   })
 }
+
+fn run_on_moves(moves: [Text], arguments: Str) -> CommandResult {
+  file = file_naming(moves)
+  var done = CommandResult {}
+  scenarios.run(main, autostart: false, files: [("own.json", file.bytes)], () => {
+    done = run_command(arguments)
+  })
+
+  done
+}
+
+// A name that's pasted into a file may have an accent as a separate character, or a hidden one.
+test "a move is found by the name that its reader sees" with scenarios {
+  (written, typed) = each(("fouette\u{301}", "fouett\u{e9}"), ("jab\u{200b}", "jab"))
+  done = run_on_moves([written], "chart own.json {typed}")
+  expect done.stderr == ""
+  expect done.stdout.starts_with("{written} (left)")
+}
+
+test "a name that looks blank, or just like another, is refused" with scenarios {
+  expect run_on_moves(["jab", each("jab\u{200b}", "\u{200b}")], "reach own.json").exit_code == 1
+}
