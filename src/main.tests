@@ -1,5 +1,6 @@
 // These tests run the real main on a simulated machine.
 import json
+import shlex
 import server/scenarios { CommandResult, run_command, start_command }
 import ./sample_files { TinyFile, names }
 import ./sample_reports { Lines, answers_lines, cells, chart_lines, reach_lines }
@@ -257,4 +258,29 @@ test "a move is found by the name that its reader sees" with scenarios {
 
 test "a name that looks blank, or just like another, is refused" with scenarios {
   expect run_on_moves(["jab", each("jab\u{200b}", "\u{200b}")], "reach own.json").exit_code == 1
+}
+
+// Each row has two ways to write what looks the same.
+table Glyph | plain: Str | pasted: Str {
+  letter    | "e"        | "\u{feff}e"
+  capital   | "E"        | "E\u{2060}"
+  accented  | "\u{e9}"   | "e\u{200d}\u{301}"
+  arrow     | "\u{27a1}" | "\u{27a1}\u{fe0f}"
+  space     | " "        | "\u{a0}"
+  nothing   | ""         | "\u{200b}"
+}
+
+type Glyphs = List<Glyph> where 1 <= it.size <= 3
+
+test "names are refused, told apart and found by how they look" (first: Glyphs, second: Glyphs)
+    with scenarios {
+  other = each(first, second)
+  seen = [first, other].map(glyphs => glyphs.map(glyph => glyph.plain).join(""))
+  written = [seen[0], other.map(glyph => glyph.pasted).join("")]
+  done = run_on_moves(written, shlex.join(["chart", "own.json", seen[1], written[1]]))
+  if seen[0] != seen[1] and seen.all(name => not name.is_empty() and name.trim() == name) {
+    expect done.stdout.starts_with("{written[1]} (left) against {written[1]} (right)\n")
+  } else {
+    expect (done.exit_code, done.stdout) == (1, "")
+  }
 }
