@@ -34,7 +34,9 @@ SPEC.md is silent on these. Each says what the program does today.
 - A file needs at least one move, and a move at least one frame. An unknown key is refused.
 - `"hurt": null` is the same as leaving `hurt` out. `invulnerable` overrides a frame's own `hurt`.
 - Moves and answers are listed in their file's order.
-- A move's name is unique in its file, and is printable text with no space at either end.
+- A move's name is unique in its file, and is printable text with no space at either end. Names are
+  compared as they look, in a file and on the command line: invisible characters, the kind of space
+  and how an accent was typed don't count. Case does, and so does a letter's alphabet.
 - A list of moves has commas between the names, so a name with a comma or a double quote is written
   there in quotes, as in JSON.
 - Nothing is printed if a file or a move's name is refused. Lost output exits with 101.

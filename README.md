@@ -111,7 +111,7 @@ the rows, intervals and answers, before those are turned into text. So these are
 
 - Decoding a file: its keys, ranges and names, and the defaults other than `hurt`'s.
 - Parsing the command line, the error messages and the exit codes.
-- Which names need quotes in a list, as a move named `1, 2` does.
+- Which names look the same, and which need quotes in a list, as a move named `1, 2` does.
 - Writing intervals, tables and each move's heading, printing a chart for each pairing, and drawing
   it. Of the drawing, it's only proved that the scale reaches the distance that it's asked to.
 

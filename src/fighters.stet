@@ -2,7 +2,7 @@
 part proofs/fighters
 
 import json { Json }
-import ./move_names { Name }
+import ./move_names { Name, appearance }
 import ./moves { Frame, Move, Pixels, Pose, Rect, is_standing, standing }
 
 pub data Fighter { stance: List<Rect>, moves: List<Move> }
@@ -75,7 +75,9 @@ spec fn has_boxes_of(pose: Pose, entry: FrameEntry, stance: [Rect]) -> Bool {
 
 spec fn has_unique_names(file: FighterEntry) -> Bool {
   every j in 0..file.moves.size {
-    every i in 0..j { file.moves[i].name != file.moves[j].name }
+    every i in 0..j {
+      appearance(file.moves[i].name) != appearance(file.moves[j].name)
+    }
   }
 }
 
@@ -92,14 +94,15 @@ pub fn parse(source: [u8]) -> Fighter {
   var names = Set<Text>()
   for at, move in entry.moves {
     invariant every name: Text {
-      names.has(name) == any i in 0..at { entry.moves[i].name == name }
+      names.has(name) == any i in 0..at { appearance(entry.moves[i].name) == name }
     }
 
-    if names.has(move.name) {
+    seen = appearance(move.name)
+    if names.has(seen) {
       fail Invalid { message: "two moves are named \"{move.name}\"" }
     }
 
-    names.add(move.name)
+    names.add(seen)
   }
 
   Fighter { stance: entry.stance, moves: entry.moves.map(move => move.expand(entry.stance)) }
@@ -128,8 +131,10 @@ fn MoveEntry.expand(self, stance: [Rect]) -> Move {
 }
 
 pub fn Fighter.move_named(self, name: Str) -> read Move? {
-  claim (result is not none) == @moves.any(move => move.name == name)
-  claim if result is some(move) { move.name == name and @moves.has(move) }
+  claim (result is not none) == @moves.any(move => appearance(move.name) == appearance(name))
+  claim if result is some(move) {
+    appearance(move.name) == appearance(name) and @moves.has(move)
+  }
 
-  @moves.first_where(move => move.name == name)
+  @moves.first_where(move => appearance(move.name) == appearance(name))
 }

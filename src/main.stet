@@ -5,7 +5,7 @@ import system
 import ./answers
 import ./charts
 import ./fighters { Fighter }
-import ./move_names { listed }
+import ./move_names { appearance, listed }
 import ./moves { Move }
 import ./summaries
 
@@ -43,13 +43,17 @@ fn load(file: cli.File) -> Fighter {
 
 spec fn is_chosen(chosen: [Move], fighter: Fighter, name: Text?) -> Bool {
   wanted = name else return chosen == fighter.moves
-  chosen.size == 1 and chosen[0].name == wanted and fighter.moves.has(chosen[0])
+  chosen.size == 1
+    and appearance(chosen[0].name) == appearance(wanted)
+    and fighter.moves.has(chosen[0])
 }
 
 // Returns the move with this name, or all the moves if there's no name.
 fn choose(fighter: Fighter, name: Text?) -> List<Move> {
   claim if succeeds { is_chosen(result, fighter, name) }
-  claim fails == (name is some(sought) and not fighter.moves.any(move => move.name == sought))
+  claim fails
+    == (name is some(sought)
+      and not fighter.moves.any(move => appearance(move.name) == appearance(sought)))
 
   wanted = name else return fighter.moves
   move = fighter.move_named(wanted) else {

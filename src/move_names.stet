@@ -1,13 +1,25 @@
-// What a move may be called, and how its name is written in a list.
+// What a move may be called, when two names are the same, and how one is written in a list.
 import json
 import unicode
 
 pub type Name = Text where is_name(it), "must be printable text, with no space at either end"
 
 fn is_name(text: Str) -> Bool {
-  not text.is_empty()
-    and unicode.trim(text) == text
-    and not text.chars.any(c => c.is_unsafe_to_print())
+  seen = appearance(text)
+  not seen.is_empty() and seen.trim() == seen and not text.chars.any(c => c.is_unsafe_to_print())
+}
+
+// Two names are the same if they have the same appearance. `unicode.name_key` won't do, since it
+// ignores case, and "b" (back) and "B" (a button) are different moves.
+pub fn appearance(name: Str) -> Text {
+  var visible = ""
+  for c in name.chars {
+    if not unicode.is_default_ignorable(c) {
+      visible.push_char(if c.is_space() { ' ' } else { c })
+    }
+  }
+
+  unicode.nfc(visible)
 }
 
 // Lists have commas between names, so a name that could be misread there goes in quotes.
