@@ -1,5 +1,6 @@
+import tasks
 import ./moves { Frame, Rect }
-import ./samples { TinyMove, body, model, out_of_reach, punch }
+import ./samples { Level, TinyMove, TinyRect, body, model, out_of_reach, punch }
 
 type TinyDelay = Int where -7 <= it <= 7
 
@@ -43,4 +44,29 @@ test "swapping the fighters swaps the winner" (left: TinyMove, right: TinyMove, 
   found = outcomes(left.move(), right.move(), delay)
   expect outcomes(right.move(), left.move(), -delay)
     == Outcomes { ..found, left: found.right, right: found.left }
+}
+
+// A stride that's longer than the boxes leaves a gap after every strike.
+type Stride = Int where -60 <= it <= 60
+data Travel { boxes: (TinyRect, TinyRect?), stride: Stride, rest: Level }
+
+// Strikes again and again as it travels, with `rest` frames between strikes.
+fn Travel.move(self) -> Move {
+  hit = samples.rects((@boxes.0, @boxes.1))
+  Move("long", [body], List.filled_by(20_000, at => {
+    Frame { hit: if at % (@rest + 1) == 0 { hit } else { [] }, hurt: [body], forward: @stride }
+  }))
+}
+
+// The limit is far above what this needs, and far below what the square of the frames would.
+test "one timing of two long moves is quick, however they travel" (
+  left: Travel,
+  right: Travel,
+  delay: TinyDelay,
+) {
+  (found, mirrored) = tasks.isolated(limits: tasks.Limits { cpu: :total(5s) }, () => {
+    (outcomes(left.move(), right.move(), delay), outcomes(right.move(), left.move(), -delay))
+  })
+
+  expect mirrored == Outcomes { ..found, left: found.right, right: found.left }
 }

@@ -30,7 +30,7 @@ pub data TinyMove { stance: TinyRect, frames: TinyFrames }
 // No two tiny moves can meet from this far apart.
 pub const out_of_reach = 50
 
-fn rects(pair: (TinyRect?, TinyRect?)) -> List<Rect> {
+pub fn rects(pair: (TinyRect?, TinyRect?)) -> List<Rect> {
   [pair.0, pair.1].filter_map(box => box.map(it => Rect { x: it.x, y: it.y, w: it.w, h: it.h }))
 }
 
