@@ -116,12 +116,21 @@ the rows, intervals and answers, before those are turned into text. So these are
   it. Of the drawing, it's only proved that the scale reaches the distance that it's asked to.
 
 The tests run all three commands on small generated files, and compare every line with a model that
-plays the moves pixel by pixel. Scripts run a roster of 100 moves, and the largest numbers.
+plays the moves pixel by pixel. Scripts run a roster of 100 moves, a move of 3,000 frames and the
+largest numbers. Speed is only tested.
 
 Reading a file and laying out the results aren't proved free of panics. Their sums and indexes are
 checked as the program runs. For instance, it would panic if a move traveled more than 2^60 pixels,
 which takes over a billion frames.
 
 ## Speed
-Time grows with the number of pairings, frames and boxes, and not with the distances. With 100 moves
-of 60 frames and four boxes of each kind, `answers` takes about 7 seconds, and all 10,000 charts 17.
+Time doesn't depend on the distances. For one pairing it grows with about the square of the frames,
+since every timing is played once. It's longer with more boxes, and more frames that strike.
+
+| Moves | `answers` | All the charts |
+|-|-|-|
+| 100 of about 45 frames, a few of which strike | 0.4 s | 1 s |
+| 100 of 60 frames, each frame with four random boxes of each kind | 22 s | 42 s |
+| One of 3,000 frames that strikes all the way across the stage | 1 s | 3 s |
+
+Each frame takes about 200 bytes or more, even if it's a repeat.

@@ -2,14 +2,11 @@
 //
 // The left fighter starts at 0 and faces right. The right one starts at the distance and faces
 // left.
-import ./distances { Distance, Stretch, endless }
+import ./distances { Distance, Distances, Span, Stretch, endless }
 import ./moves { Pose, Rect }
 
 // Which fighter wins.
 pub type Outcome = left | right | trade | miss
-
-// An outcome at one distance, which stays the same up to, but not including, `until`.
-pub data Run { outcome: Outcome, until: Distance }
 
 // A box as it stands on the stage.
 pub spec data Placed { left: Int, right: Int, bottom: Int, top: Int }
@@ -114,23 +111,16 @@ fn strike_from(attacker: Pose, defender: Pose, distance: Distance) -> Stretch {
   Stretch { holds: false, until }
 }
 
-// Returns what this frame alone gives at a distance, and how far out that's sure to stay so.
-pub fn run_from(left: Pose, right: Pose, distance: Distance) -> Run {
-  require distance < endless
-  claim result.until > distance
-  claim every d in distance..result.until { frame_outcome(left, right, d) == result.outcome }
+// Returns the distances from which the attacker strikes on this frame.
+pub fn strikes(attacker: Pose, defender: Pose) -> Distances {
+  claim every d in 0..endless { result.has(d) == left_strikes(attacker, defender, d) }
 
-  by_left = strike_from(left, right, distance)
-  by_right = strike_from(right, left, distance)
-  Run {
-    outcome: outcome_of(by_left.holds, by_right.holds),
-    until: min(by_left.until, by_right.until),
+  var found = Distances(), from: Distance = 0
+  while from < endless {
+    stretch = strike_from(attacker, defender, from)
+    if stretch.holds { found.append(Span { from, until: stretch.until }) }
+    from = stretch.until
   }
-}
 
-table outcome_of(left_lands: Bool, right_lands: Bool) -> Outcome {
-  true  | true  => :trade
-  true  | false => :left
-  false | true  => :right
-  false | false => :miss
+  found
 }

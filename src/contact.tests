@@ -3,24 +3,21 @@ const standing = Pose { x: 0, y: 0, hit: [], hurt: [body] }
 const punching = Pose { ..standing, hit: [Rect { x: 20, y: 50, w: 30, h: 10 }] }
 
 test "a strike needs a shared pixel, so edges that touch miss" {
-  expect run_from(punching, standing, 0) == Run { outcome: :miss, until: 11 }
-  expect run_from(punching, standing, 11) == Run { outcome: :left, until: 60 }
-  expect run_from(punching, standing, 60) == Run { outcome: :miss, until: endless }
+  expect strikes(punching, standing).text() == "11-59"
+  expect strikes(standing, punching).is_empty()
 }
 
 test "a strike passes under or over a body that it only touches" {
-  expect run_from(punching, Pose { ..standing, y: 59 }, 30).outcome == :left
-  expect run_from(punching, Pose { ..standing, y: 60 }, 30).outcome == :miss
-  expect run_from(Pose { ..punching, y: 29 }, standing, 30).outcome == :left
-  expect run_from(Pose { ..punching, y: 30 }, standing, 30).outcome == :miss
+  expect strikes(punching, Pose { ..standing, y: 59 }).text() == "11-59"
+  expect strikes(punching, Pose { ..standing, y: 60 }).is_empty()
+  expect strikes(Pose { ..punching, y: 29 }, standing).text() == "11-59"
+  expect strikes(Pose { ..punching, y: 30 }, standing).is_empty()
 }
 
 test "either fighter's step forward closes the distance" {
-  expect run_from(Pose { ..standing, x: 5 }, Pose { ..punching, x: 7 }, 30)
-    == Run { outcome: :right, until: 72 }
+  expect strikes(Pose { ..punching, x: 7 }, Pose { ..standing, x: 5 }).text() == "23-71"
 }
 
-test "two strikes trade, but boxes that strike don't clash with each other" {
-  expect run_from(punching, punching, 59).outcome == :trade
-  expect run_from(punching, punching, 60).outcome == :miss
+test "boxes that strike don't clash with each other" {
+  expect strikes(punching, punching).text() == "11-59"
 }

@@ -126,6 +126,12 @@ pub fn Distances.difference(self, other: Distances) -> Distances {
   combine(self, other, :difference)
 }
 
+pub fn Distances.complement(self) -> Distances {
+  claim every d in 0..endless { result.has(d) == not @has(d) }
+
+  Distances { spans: [Span { from: 0, until: endless }] }.difference(self)
+}
+
 // Returns the distances that the set lacks, though it has both a nearer and a farther one.
 pub fn Distances.gaps(self) -> Distances {
   claim every d: Int {

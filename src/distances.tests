@@ -36,3 +36,7 @@ test "a gap has members on both sides" {
   expect set_of([false, true, true, false]).gaps().is_empty()
   expect Distances().gaps().is_empty()
 }
+
+test "the complement runs from 0, and has no far end" {
+  expect set_of([false, true, true, false, true]).complement().text() == "0, 3, 5+"
+}

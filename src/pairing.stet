@@ -1,8 +1,9 @@
 // The outcome of two moves at every distance, for one timing.
 //
 // Frames are counted from the left move's first. If the delay is negative, the right move is first.
-import ./contact { Outcome, Run, frame_outcome, left_strikes, right_strikes }
-import ./distances { Distance, Distances, Span, endless }
+import ./contact { Outcome, frame_outcome, left_strikes, right_strikes }
+import ./distances { Distance, Distances, endless }
+import ./exchanges { Exchange, first_contact }
 import ./moves { Move }
 
 // How many frames after the left move the right one starts. No move is longer than this range.
@@ -62,24 +63,27 @@ pub proof fn far_apart_is_a_miss(left: Move, right: Move, delay: Int, distance: 
   claim gives(left, right, delay, distance, :miss)
 }
 
-// Plays the moves from one distance. Returns the outcome, and how far out it's sure to stay so.
-fn play(left: Move, right: Move, delay: Delay, distance: Distance) -> Run {
-  require distance < endless
-  claim result.until > distance
-  claim every d in distance..result.until { gives(left, right, delay, d, result.outcome) }
+// Plays the moves once, from every distance at the same time.
+fn play(left: Move, right: Move, delay: Delay) -> Exchange {
+  claim every d in 0..endless { gives(left, right, delay, d, result.outcome_at(d)) }
 
-  var until: Distance = endless
+  var played = List<Exchange>()
   for frame in min(0, delay)..max(left.poses.size, delay + right.poses.size) {
-    invariant every d in distance..until { is_clear_before(left, right, delay, d, frame) }
+    invariant every d in 0..endless {
+      if first_contact(played, d) == :miss {
+        is_clear_before(left, right, delay, d, frame)
+      } else {
+        gives(left, right, delay, d, first_contact(played, d))
+      }
+    }
 
-    run = contact.run_from(left.pose(frame), right.pose(frame - delay), distance)
-
-    // Further out, an earlier frame may make contact, so each frame so far limits the run.
-    until = min(until, run.until)
-    if run.outcome != :miss { return Run { outcome: run.outcome, until } }
+    left_pose = left.pose(frame)
+    right_pose = right.pose(frame - delay)
+    if left_pose.hit.is_empty() and right_pose.hit.is_empty() { continue }
+    played.push(Exchange(left_pose, right_pose))
   }
 
-  Run { outcome: :miss, until }
+  exchanges.join(played)
 }
 
 // Its time depends on the number of frames and boxes, and not on how large the distances are.
@@ -103,40 +107,13 @@ pub fn outcomes(left: Move, right: Move, delay: Delay) -> Outcomes {
     }
   }
 
-  var found = Outcomes {
-    left: Distances(),
-    right: Distances(),
-    trade: Distances(),
-    miss: Distances(),
+  first = play(left, right, delay)
+  Outcomes {
+    left: first.by_left.difference(first.by_right),
+    right: first.by_right.difference(first.by_left),
+    trade: first.by_left.intersection(first.by_right),
+    miss: first.by_left.union(first.by_right).complement(),
   }
-
-  var from: Distance = 0
-  while from < endless {
-    // Spans are added in order. The proof is several times slower without this.
-    invariant every outcome: Outcome {
-      every span in found.of(outcome).spans { span.until <= from }
-    }
-
-    // Every nearer distance is settled, and each run settles the next stretch.
-    invariant every d in 0..from {
-      every outcome: Outcome {
-        found.of(outcome).has(d) == gives(left, right, delay, d, outcome)
-      }
-    }
-
-    run = play(left, right, delay, from)
-    span = Span { from, until: run.until }
-    match run.outcome {
-      :left => found.left.append(span)
-      :right => found.right.append(span)
-      :trade => found.trade.append(span)
-      :miss => found.miss.append(span)
-    }
-
-    from = run.until
-  }
-
-  found
 }
 
 // The same outcome, once the fighters have changed sides.
