@@ -6,11 +6,17 @@ SPEC.md is silent on these. Each says what the program does today.
 - **What is an answer?** Nearly any move loses to one that starts long before it. So an answer is a
   move that starts on the same frame or later, and wins outright, from a distance at which the first
   move would have hit a fighter who stood still. A trade, a dodge and a hit from outside that reach
-  aren't answers.
+  aren't answers. One distance is enough to keep a move off the closing list, and only its own lines
+  show where it's unanswered.
 - **What is a move's reach?** The starting distances at which it hits an opponent who stands still.
   A gap is a miss with hits both nearer and farther, so a miss at point-blank range isn't one.
+- **What about a move that can't hit a standing opponent?** It has no reach, so neither closing list
+  names it, though it may still be an answer to another move. That suits a backstep, but it also
+  leaves out a strike that only hits someone who jumps. An empty `stance` is allowed, and no move
+  has any reach against it.
 - **What does a fighter do outside a move?** They stand in their stance, and can be struck there.
-  After the move they stand on the ground, as far forward or back as it took them.
+  After the move they stand on the ground, as far forward or back as it took them. So a move that
+  ends in the air lands at once, with no warning.
 - **Do bodies block each other?** No. Distances start at 0, the stage has no walls, and fighters pass
   through each other without turning around.
 
@@ -29,8 +35,6 @@ SPEC.md is silent on these. Each says what the program does today.
 ## Other rules
 - Two boxes that strike don't clash. Only a strike on a box that can be struck is a contact.
 - Only the positions on each frame count, so a fast move can skip over its target between frames.
-- A move that never hits an opponent who stands still, such as a backstep, isn't listed as having no
-  answer. It may still be an answer to another move.
 - A file needs at least one move, and a move at least one frame. An unknown key is refused.
 - `"hurt": null` is the same as leaving `hurt` out. `invulnerable` overrides a frame's own `hurt`.
 - Moves and answers are listed in their file's order.

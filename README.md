@@ -49,7 +49,7 @@ delay        left wins  trade  right wins    miss
 
 The distance is between the two fighters' starting points, and an interval includes both its ends.
 At a delay of -10, the kick starts 10 frames before the jab, and they trade from 48 to 73 pixels.
-Each column shows the outcome at its nearest distance, or `*` if it hides a whole interval.
+Each column shows the outcome at its smallest distance, or `*` if it hides a whole interval.
 
 ## A fighter's file
 ```json
@@ -97,8 +97,8 @@ These hold for all files and distances, and for all delays up to 2^56 frames eit
 - **Reach.** A reach is just the distances that hit a standing opponent, and its gaps are just the
   misses that have a hit on both sides.
 - **Answers.** Every reply that works is offered, once and in the file's order, and no other is.
-  Each wins just where it says, and its latest delay is the last that works. A distance in the reach
-  is called unanswered just when no reply wins there.
+  Inside the move's reach, each can win just where it says, and its latest delay is the last that
+  works. A distance in the reach is called unanswered just when no reply wins there.
 - **Closing lists.** The last line that `reach` prints names just the moves with a gap. That of
   `answers` names just the moves that hit a standing opponent and have no answer. Both keep the
   file's order.
@@ -121,7 +121,7 @@ largest numbers. Speed is only tested.
 
 Reading a file and laying out the results aren't proved free of panics. Their sums and indexes are
 checked as the program runs. For instance, it would panic if a move traveled more than 2^60 pixels,
-which takes over a billion frames.
+which takes over a billion frames, and so over 200 GB of memory.
 
 ## Speed
 Time doesn't depend on the distances. For one pairing it grows with about the square of the frames,
