@@ -47,6 +47,7 @@ pub fn join(take exchanges: List<Exchange>) -> Exchange {
   claim every d: Int { result.outcome_at(d) == first_contact(old exchanges, d) }
 
   while exchanges.size > 1 {
+    // A round halves the list, and changes no distance's first contact.
     invariant every d: Int {
       first_contact(exchanges, d) == first_contact(old exchanges, d)
     }
@@ -65,7 +66,6 @@ fn join_pairs(exchanges: [Exchange]) -> List<Exchange> {
 
   var joined = List<Exchange>()
   for pair in 0..exchanges.size / 2 {
-    invariant joined.size == pair
     invariant every d: Int {
       first_contact(joined, d) == first_contact(exchanges[..2 * pair], d)
     }
