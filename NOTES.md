@@ -1,24 +1,7 @@
 # Notes
 
 ## Open questions
-SPEC.md is silent on these. Each says what the program does today.
-
-- **What is an answer?** Nearly any move loses to one that starts long before it. So an answer is a
-  move that starts on the same frame or later, and wins outright, from a distance at which the first
-  move would have hit a fighter who stood still. A trade, a dodge and a hit from outside that reach
-  aren't answers. One distance is enough to keep a move off the closing list, and only its own lines
-  show where it's unanswered.
-- **What is a move's reach?** The starting distances at which it hits an opponent who stands still.
-  A gap is a miss with hits both nearer and farther, so a miss at point-blank range isn't one.
-- **What about a move that can't hit a standing opponent?** It has no reach, so neither closing list
-  names it, though it may still be an answer to another move. That suits a backstep, but it also
-  leaves out a strike that only hits someone who jumps. An empty `stance` is allowed, and no move
-  has any reach against it.
-- **What does a fighter do outside a move?** They stand in their stance, and can be struck there.
-  After the move they stand on the ground, as far forward or back as it took them. So a move that
-  ends in the air lands at once, with no warning.
-- **Do bodies block each other?** No. Distances start at 0, the stage has no walls, and fighters pass
-  through each other without turning around.
+None.
 
 ## Rules that must always hold
 1. Every whole-pixel distance has exactly one outcome, for a given pairing and timing.
@@ -31,16 +14,45 @@ SPEC.md is silent on these. Each says what the program does today.
 7. A move is listed as having no answer just when it has none, and a reply is offered as an answer
    just when it works.
 8. A move's frames are just those that its file's entries describe.
+9. Every starting distance is in exactly one of a move's `punish` rows, and a reply is listed there
+   just when it punishes, as I'd see by playing it frame by frame.
+10. A move is guarded at just the distances in its reach.
+11. Stuns and pushes change nothing that `chart`, `reach` or `answers` prints.
+12. Differing names of ASCII letters and digits are different moves, and are listed unquoted.
 
 ## Other rules
+- An answer is a reply that starts on the same frame or later, and wins outright, from a distance in
+  the move's reach. A trade, a dodge and a hit from outside that reach aren't answers. One distance
+  is enough to keep a move off the closing list, and only its own lines show where it's unanswered.
+- A move's reach is the starting distances at which it hits an opponent who stands still. A gap is a
+  miss with hits both nearer and farther, so a miss at point-blank range isn't one.
+- A move that can't hit a standing opponent has no reach, even if it would hit one who jumps. No
+  closing list names it, though it may still answer or punish another move. An empty `stance` is
+  allowed, and no move has any reach against it.
+- Outside a move, a fighter stands in their stance, and can be struck there. After the move they
+  stand on the ground, as far forward or back as it took them. So a move that ends in the air lands
+  at once, with no warning.
+- Bodies don't block each other. Distances start at 0, the stage has no walls, and fighters pass
+  through each other without turning around.
 - Two boxes that strike don't clash. Only a strike on a box that can be struck is a contact.
 - Only the positions on each frame count, so a fast move can skip over its target between frames.
 - A file needs at least one move, and a move at least one frame. An unknown key is refused.
 - `"hurt": null` is the same as leaving `hurt` out. `invulnerable` overrides a frame's own `hurt`.
-- Moves and answers are listed in their file's order.
+- `stun` and `push` are refused on an entry with no striking box, even if they're 0. Neither can be
+  null. The message names the key.
+- A strike is an unbroken run of frames that have striking boxes, however many entries it spans. It's
+  guarded on the first frame on which it lands, and is harmless from then on. That frame's `push`
+  moves the opponent back once, from the next frame on, and later strikes have to land there.
+- The opponent is free on frame C + S + 1, if the last guarded strike lands on frame C with stun S,
+  and on frame 0 after a miss. They never reply between two guarded strikes, however long the pause.
+- A reply punishes if it can start once the opponent is free, and no sooner than frame `--reaction`,
+  and win outright before the move is over. A later strike that would have missed the guard can
+  still hit it.
+- A move is safe on guard if it's guarded somewhere, and punished nowhere that it's guarded.
+- Moves and replies are listed in their file's order.
 - A move's name is unique in its file, and is printable text with no space at either end. Names are
   compared as they look, in a file and on the command line: invisible characters, the kind of space
   and how an accent was typed don't count. Case does, and so does a letter's alphabet.
 - A list of moves has commas between the names, so a name with a comma or a double quote is written
-  there in quotes, as in JSON.
+  there in quotes, as in JSON. Among the replies that punish, so is a name that looks like `-`.
 - Nothing is printed if a file or a move's name is refused. Lost output exits with 101.
