@@ -87,6 +87,8 @@ These hold for all files and distances, and for all delays up to 2^56 frames eit
   move then has just the frames that its entries describe: each entry `repeat` times, moving every
   time. A frame has the stance's boxes if `hurt` is left out, and nothing to be struck if `hurt` is
   `[]` or the frame is `invulnerable`.
+- **Names.** Differing names of ASCII letters and digits are different moves, in a file and on the
+  command line, and are listed without quotes.
 - **Outcomes.** Every distance has exactly one outcome for a pairing and timing. It's that of the
   earliest frame on which a strike lands, a trade if both land then, and a miss if none ever does. A
   strike lands just when it shares a pixel with a box that can be struck.
@@ -111,7 +113,7 @@ the rows, intervals and answers, before those are turned into text. So these are
 
 - Decoding a file: its keys, ranges and names, and the defaults other than `hurt`'s.
 - Parsing the command line, the error messages and the exit codes.
-- Which names look the same, and which need quotes in a list, as a move named `1, 2` does.
+- Which other names look the same, and which need quotes in a list, as a move named `1, 2` does.
 - Writing intervals, tables and each move's heading, printing a chart for each pairing, and drawing
   it. Of the drawing, it's only proved that the scale reaches the distance that it's asked to.
 

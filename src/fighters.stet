@@ -2,7 +2,7 @@
 part proofs/fighters
 
 import json { Json }
-import ./move_names { Name, appearance }
+import ./move_names { Name, appearance, is_plain }
 import ./moves { Frame, Move, Pixels, Pose, Rect, is_standing, standing }
 
 pub data Fighter { stance: List<Rect>, moves: List<Move> }
@@ -81,12 +81,24 @@ spec fn has_unique_names(file: FighterEntry) -> Bool {
   }
 }
 
+spec fn has_differing_plain_names(file: FighterEntry) -> Bool {
+  every j, move in file.moves {
+    is_plain(move.name) and every i in 0..j { file.moves[i].name != move.name }
+  }
+}
+
 pub fn parse(source: [u8]) -> Fighter {
   // A file is accepted just when it's well formed and no two of its moves share a name.
   claim if json.decode_strict<FighterEntry>(source) returns file and has_unique_names(file) {
     succeeds and is_read_from(result, file)
   } else {
     fails
+  }
+
+  // Differing names of ASCII letters and digits are never taken for the same move.
+  claim if json.decode_strict<FighterEntry>(source) returns file
+      and has_differing_plain_names(file) {
+    succeeds
   }
 
   entry = json.decode_strict<FighterEntry>(source) catch e { fail Invalid { message: "{e}" } }
@@ -135,6 +147,9 @@ pub fn Fighter.move_named(self, name: Str) -> read Move? {
   claim if result is some(move) {
     appearance(move.name) == appearance(name) and @moves.has(move)
   }
+
+  // A name of ASCII letters and digits never finds a move that has another such name.
+  claim if result is some(move) and is_plain(name) and is_plain(move.name) { move.name == name }
 
   @moves.first_where(move => appearance(move.name) == appearance(name))
 }

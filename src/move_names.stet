@@ -9,11 +9,21 @@ fn is_name(text: Str) -> Bool {
   not seen.is_empty() and seen.trim() == seen and not text.chars.any(c => c.is_unsafe_to_print())
 }
 
+// The name has only ASCII letters and digits.
+pub spec fn is_plain(name: [u8]) -> Bool {
+  every byte in name { byte is 'a'..='z' | 'A'..='Z' | '0'..='9' }
+}
+
 // Two names are the same if they have the same appearance. `unicode.name_key` won't do, since it
 // ignores case, and "b" (back) and "B" (a button) are different moves.
 pub fn appearance(name: Str) -> Text {
+  // The claims on reading and finding moves call this, so a slip here would change them too.
+  claim if is_plain(name) { result == name }
+
   var visible = ""
   for c in name.chars {
+    invariant if is_plain(name) { visible + _rest == name }
+
     if not unicode.is_default_ignorable(c) {
       visible.push_char(if c.is_space() { ' ' } else { c })
     }
@@ -26,6 +36,7 @@ pub fn appearance(name: Str) -> Text {
 pub fn listed(name: Str) -> Text {
   // The claims on the closing lists call this, so a slip here would change them too.
   claim result == name or result == json.quote(name)
+  claim if is_plain(name) { result == name }
 
   if name.has(',') or name.has('"') { json.quote(name) } else { name }
 }
