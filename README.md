@@ -58,7 +58,7 @@ Each column shows the outcome at its smallest distance, or `*` if it hides a who
   "moves": [
     {"name": "dash-punch", "frames": [
       {"repeat": 3, "forward": 8, "invulnerable": true},
-      {"repeat": 2, "hit": [{"x": 0, "y": 66, "w": 55, "h": 10}]},
+      {"repeat": 2, "hit": [{"x": 0, "y": 66, "w": 55, "h": 10}], "stun": 8, "push": 10},
       {"repeat": 6}
     ]}
   ]
@@ -75,6 +75,10 @@ struck before and after a move. Everything in a frame is optional:
 | `forward`, `up` | this frame's movement, which may be negative | 0 |
 | `invulnerable` | nothing can strike the fighter | false |
 | `repeat` | how many such frames there are, from 1 to 1,000, each with the movement | 1 |
+| `stun` | the frames that an opponent loses by guarding here, from 0 to 1,000 | 0 |
+| `push` | how far back that moves them, from 0 to a billion | 0 |
+
+Only an entry with a striking box may have `stun` or `push`.
 
 Pixels are whole numbers, up to a billion either way. A frame's movement comes before its boxes are
 compared. A strike lands if it shares a pixel with a box that can be struck, so edges that only touch

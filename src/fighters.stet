@@ -3,7 +3,7 @@ part proofs/fighters
 
 import json { Json }
 import ./move_names { Name, appearance, is_plain }
-import ./moves { Frame, Move, Pixels, Pose, Rect, is_standing, standing }
+import ./moves { Frame, Move, Pixels, Pose, Push, Rect, Stun, is_standing, standing }
 
 pub data Fighter { stance: List<Rect>, moves: List<Move> }
   where every move in moves { move.before == standing(stance, 0) }
@@ -14,14 +14,21 @@ pub data Invalid { message: Text }
 data FighterEntry is Json { stance: List<Rect>, moves: MoveEntries }
 data MoveEntry is Json { name: Name, frames: FrameEntries }
 
-data FrameEntry is Json {
+data FrameEntry {
   repeat: Repeat = 1,
   hit: List<Rect> = [],
-  hurt: List<Rect>? = none,  // If it's left out, the frame has the stance's boxes.
+  hurt: List<Rect>?? = none,  // If it's left out or null, the frame has the stance's boxes.
   forward: Pixels = 0,
   up: Pixels = 0,
   invulnerable: Bool = false,
+  stun: Stun? = none,
+  push: Push? = none,
 }
+  where stun is none or hit.size > 0, "stun needs a striking box",
+    push is none or hit.size > 0, "push needs a striking box"
+
+// A null `stun` or `push` is refused like any other null number, and isn't taken as left out.
+FrameEntry is Json { null_is_none = false }
 
 type MoveEntries = List<MoveEntry> where it.size > 0, "needs at least one move"
 type FrameEntries = List<FrameEntry> where it.size > 0, "needs at least one frame"
@@ -48,6 +55,8 @@ spec fn follows(move: Move, written: MoveEntry, stance: [Rect]) -> Bool {
         0 <= frame < move.poses.size
           and has_moved(move.poses[frame], entries[..i], entry, frame - duration(entries[..i]) + 1)
           and has_boxes_of(move.poses[frame], entry, stance)
+          and move.poses[frame].stun == (entry.stun else 0)
+          and move.poses[frame].push == (entry.push else 0)
       }
     }
 }
@@ -66,7 +75,7 @@ spec fn has_boxes_of(pose: Pose, entry: FrameEntry, stance: [Rect]) -> Bool {
   pose.hit == entry.hit
     and if entry.invulnerable {
       pose.hurt.is_empty()
-    } else if entry.hurt is some(own) {
+    } else if entry.hurt is some(some(own)) {
       pose.hurt == own
     } else {
       pose.hurt == stance
@@ -130,10 +139,12 @@ fn MoveEntry.expand(self, stance: [Rect]) -> Move {
     spec before = frames
     frames.grow_by(entry.repeat, Frame {
       hit: entry.hit,
-      hurt: entry.hurt else copy stance,
+      hurt: if entry.hurt is some(some(own)) { copy own } else { copy stance },
       forward: entry.forward,
       up: entry.up,
       invulnerable: entry.invulnerable,
+      stun: entry.stun else 0,
+      push: entry.push else 0,
     })
 
     proof one_more_entry(before, frames, @frames[..at + 1], stance)

@@ -60,6 +60,22 @@ test "a mistake in a frame is refused with its place" {
     == `"moves[0].frames[0].hit[0].w": must be 1 to 1000000000`
 }
 
+test "a stun or a push is refused on an entry with no striking box, even if it's 0" {
+  key = each("stun", "push")
+  expect complaint(with_frame("\{{each("", `"hit": [], `)}\"{key}\": {each(0, 4)}}"))
+    == `"moves[0].frames[0]": ` + "{key} needs a striking box"
+}
+
+test "a stun or a push is a whole number in its range" {
+  (key, most) = each(("stun", 1000), ("push", 1_000_000_000))
+  entry = `{"hit": [{"x": 0, "y": 0, "w": 1, "h": 1}], ` + "\"{key}\": "
+  place = "\"moves[0].frames[0].{key}\""
+  expect complaint(with_frame(entry + "{each(0, most)}}")) == "none"
+  expect complaint(with_frame(entry + "{each(-1, most + 1)}}")) == "{place}: must be 0 to {most}"
+  expect complaint(with_frame(entry + "1.5}")) == "{place}: must be a whole number"
+  expect complaint(with_frame(entry + "null}")) == "{place}: is null"
+}
+
 test "a file needs moves, and each needs frames and a name of its own" {
   expect complaint("") == "must be JSON, but is empty"
   expect complaint(file_with("")) == `"moves": needs at least one move`

@@ -185,6 +185,22 @@ test "chart prints what the model finds" (fighter: TinyFile, opponent: TinyFile)
   expect_report("chart own.json {names[last]}", fighter, opponent, expected)
 }
 
+fn run_on_files(arguments: Str, files: [(Str, Text)]) -> CommandResult {
+  var done = CommandResult {}
+  scenarios.run(main, autostart: false, files: files.map(x => (x.0, x.1.bytes)), () => {
+    done = run_command(arguments)
+  })
+
+  done
+}
+
+test "chart, reach and answers ignore stuns and pushes" (file: TinyFile) with scenarios {
+  arguments = "{each("chart", "reach", "answers")} own.json"
+  done = run_on_files(arguments, [("own.json", file.text())])
+  expect done.exit_code == 0
+  expect done == run_on_files(arguments, [("own.json", file.without_stuns_or_pushes().text())])
+}
+
 // Splits a list as its reader would: at each comma that isn't between quotes.
 fn read_list(list: Str) -> List<Text> {
   var items: List<Text> = [""], is_quoted = false, is_escaped = false
@@ -239,13 +255,7 @@ test "each list of moves reads back as just those moves" (drawn: Spellings) with
 }
 
 fn run_on_moves(moves: [Text], arguments: Str) -> CommandResult {
-  file = file_naming(moves)
-  var done = CommandResult {}
-  scenarios.run(main, autostart: false, files: [("own.json", file.bytes)], () => {
-    done = run_command(arguments)
-  })
-
-  done
+  run_on_files(arguments, [("own.json", file_naming(moves))])
 }
 
 // A name that's pasted into a file may have an accent as a separate character, or a hidden one.

@@ -7,6 +7,10 @@ import json { Json }
 pub type Pixels = Int where -1_000_000_000 <= it <= 1_000_000_000
 pub type Length = Int where 1 <= it <= 1_000_000_000
 
+// What a strike does to an opponent who guards it: the frames that they lose, and the pixels.
+pub type Stun = Int where 0 <= it <= 1000
+pub type Push = Int where 0 <= it <= 1_000_000_000
+
 // Where a fighter has got to. A move that went further than this wouldn't fit in memory.
 pub type Offset = Int where -(1 << 60) <= it <= 1 << 60
 
@@ -21,10 +25,19 @@ pub data Frame {
   forward: Pixels = 0,
   up: Pixels = 0,
   invulnerable: Bool = false,
+  stun: Stun = 0,
+  push: Push = 0,
 }
 
 // Where a fighter is on one frame, and the boxes that count on it.
-pub data Pose { x: Offset, y: Offset, hit: List<Rect>, hurt: List<Rect> }
+pub data Pose {
+  x: Offset,
+  y: Offset,
+  hit: List<Rect>,
+  hurt: List<Rect>,
+  stun: Stun = 0,
+  push: Push = 0,
+}
 
 pub type Move {
   pub readonly name: Text,
@@ -52,6 +65,8 @@ pub fn Move.new(name: Str, stance: [Rect], frames: [Frame]) -> Move {
       y,
       hit: frame.hit,
       hurt: if frame.invulnerable { [] } else { frame.hurt },
+      stun: frame.stun,
+      push: frame.push,
     })
   }
 
@@ -75,6 +90,8 @@ pub spec fn is_pose_for(pose: Pose, frames: [Frame], at: Int) -> Bool {
     and pose.x == frames[..at + 1].sum(frame => frame.forward)
     and pose.y == frames[..at + 1].sum(frame => frame.up)
     and pose.hit == frames[at].hit
+    and pose.stun == frames[at].stun
+    and pose.push == frames[at].push
     and if frames[at].invulnerable { pose.hurt.is_empty() } else { pose.hurt == frames[at].hurt }
 }
 

@@ -1,5 +1,5 @@
 // Small fighters' files for the tests, and what README.md says that each one means.
-import ./samples { Step, TinyFrame, TinyMove, TinyRect }
+import ./samples { Level, Step, TinyFrame, TinyMove, TinyPush, TinyRect }
 
 pub type Boxes = (TinyRect?, TinyRect?)
 pub type Repeat = Int where 1 <= it <= 2
@@ -13,6 +13,14 @@ pub data TinyEntry {
   forward: Step?,
   up: Rise?,
   invulnerable: Bool?,
+  stun: Level?,
+  push: TinyPush?,
+}
+
+// Only an entry that strikes may have a stun or a push, so the others are written without them.
+fn TinyEntry.as_written(self) -> TinyEntry {
+  if @hit is some(boxes) and boxes != (none, none) { return self }
+  TinyEntry { ..self, stun: none, push: none }
 }
 
 pub type TinyEntries = List<TinyEntry> where 1 <= it.size <= 3
@@ -42,6 +50,8 @@ fn TinyEntry.text(self) -> Text {
     ("forward", @forward.map(it => "{it}")),
     ("up", @up.map(it => "{it}")),
     ("invulnerable", @invulnerable.map(it => "{it}")),
+    ("stun", @as_written().stun.map(it => "{it}")),
+    ("push", @as_written().push.map(it => "{it}")),
   ])
 }
 
@@ -63,6 +73,16 @@ pub fn TinyFile.moves(self) -> List<TinyMove> {
       forward: entry.forward else 0,
       up: entry.up else 0,
       invulnerable: entry.invulnerable else false,
+      stun: entry.as_written().stun else 0,
+      push: entry.as_written().push else 0,
     })),
   })
+}
+
+pub fn TinyFile.without_stuns_or_pushes(self) -> TinyFile {
+  TinyFile { stance: @stance, roster: @roster.map(entries => stripped(entries)) }
+}
+
+fn stripped(entries: TinyEntries) -> TinyEntries {
+  entries.map(entry => TinyEntry { ..entry, stun: none, push: none })
 }

@@ -14,6 +14,7 @@ pub fn punch(name: Str, startup: Size, length: moves.Length) -> Move {
 pub type Step = Int where -2 <= it <= 3
 pub type Side = Int where 1 <= it <= 3
 pub type Level = Int where 0 <= it <= 2
+pub type TinyPush = Int where 0 <= it <= 4
 pub data TinyRect { x: Step, y: Level, w: Side, h: Side }
 
 pub data TinyFrame {
@@ -22,6 +23,8 @@ pub data TinyFrame {
   forward: Step,
   up: Int where -1 <= it <= 1,
   invulnerable: Bool,
+  stun: Level,
+  push: TinyPush,
 }
 
 pub type TinyFrames = List<TinyFrame> where it.size <= 6
@@ -41,6 +44,8 @@ pub fn TinyMove.move(self) -> Move {
     forward: frame.forward,
     up: frame.up,
     invulnerable: frame.invulnerable,
+    stun: frame.stun,
+    push: frame.push,
   })
 
   Move("tiny", rects((@stance, none)), frames)

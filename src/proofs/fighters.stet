@@ -32,7 +32,9 @@ spec fn is_frame_of(frame: Frame, entry: FrameEntry, stance: [Rect]) -> Bool {
     and frame.forward == entry.forward
     and frame.up == entry.up
     and frame.invulnerable == entry.invulnerable
-    and if entry.hurt is some(own) { frame.hurt == own } else { frame.hurt == stance }
+    and frame.stun == (entry.stun else 0)
+    and frame.push == (entry.push else 0)
+    and if entry.hurt is some(some(own)) { frame.hurt == own } else { frame.hurt == stance }
 }
 
 proof fn one_more_entry(before: [Frame], frames: [Frame], entries: [FrameEntry], stance: [Rect]) {
