@@ -132,6 +132,21 @@ pub fn Distances.complement(self) -> Distances {
   Distances { spans: [Span { from: 0, until: endless }] }.difference(self)
 }
 
+// Returns the set with each of its distances this much farther.
+pub fn Distances.shifted(self, pixels: Distance) -> Distances {
+  claim every d in 0..endless { result.has(d) == @has(d - pixels) }
+
+  var moved = Distances(), from = pixels
+  while from < endless {
+    stretch = @stretch_from(from - pixels)
+    until = if stretch.until < endless - pixels { stretch.until + pixels } else { endless }
+    if stretch.holds { moved.append(Span { from, until }) }
+    from = until
+  }
+
+  moved
+}
+
 // Returns the distances that the set lacks, though it has both a nearer and a farther one.
 pub fn Distances.gaps(self) -> Distances {
   claim every d: Int {

@@ -40,3 +40,10 @@ test "a gap has members on both sides" {
 test "the complement runs from 0, and has no far end" {
   expect set_of([false, true, true, false, true]).complement().text() == "0, 3, 5+"
 }
+
+test "a shift moves every distance, and leaves an open end open" (members: List<Bool>, pixels: u8) {
+  shifted = set_of(List.filled(pixels, false) + members)
+  expect set_of(members).shifted(pixels) == shifted
+  expect set_of(members).complement().shifted(pixels)
+    == shifted.union(set_of(List.filled(pixels, true))).complement()
+}
