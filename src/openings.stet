@@ -1,0 +1,108 @@
+// When, and from where, one reply hits an attacker before their move is over.
+//
+// Frames are counted from the move's first. The move's boxes are harmless before the frame `live`,
+// since the opponent has already guarded them.
+import ./contact { left_strikes, right_strikes }
+import ./distances { Distances, endless }
+import ./exchanges { Exchange, first_contact }
+import ./guards { end_of_strike, strike_end }
+import ./moves { Move, Pose }
+
+pub spec fn is_struck(move: Move, reply: Move, start: Int, distance: Int, frame: Int) -> Bool {
+  left_strikes(move.pose_on(frame), reply.pose_on(frame - start), distance)
+}
+
+pub spec fn lands(move: Move, reply: Move, start: Int, distance: Int, frame: Int) -> Bool {
+  right_strikes(move.pose_on(frame), reply.pose_on(frame - start), distance)
+}
+
+// The reply lands before the move is over, and isn't struck on that frame or an earlier one.
+pub spec fn wins(move: Move, reply: Move, live: Int, start: Int, distance: Int) -> Bool {
+  wins_before(move, reply, live, start, distance, move.poses.size)
+}
+
+pub spec fn wins_before(
+  move: Move,
+  reply: Move,
+  live: Int,
+  start: Int,
+  distance: Int,
+  end: Int,
+) -> Bool {
+  any hit in start..end {
+    lands(move, reply, start, distance, hit)
+      and every frame in live..hit + 1 { not is_struck(move, reply, start, distance, frame) }
+  }
+}
+
+// Plays one start, from every distance at the same time.
+fn play(move: Move, reply: Move, live: Size, start: Size) -> Distances {
+  proved require start <= live, start < move.poses.size
+  claim every d in 0..endless { result.has(d) == wins(move, reply, live, start, d) }
+
+  var played = List<Exchange>()
+  for frame in start..min(move.poses.size, start + reply.poses.size) {
+    invariant every d in 0..endless {
+      (first_contact(played, d) == :right) == wins_before(move, reply, live, start, d, frame)
+    }
+
+    invariant every d in 0..endless {
+      if first_contact(played, d) != :right {
+        (first_contact(played, d) != :miss)
+          == any earlier in live..frame { is_struck(move, reply, start, d, earlier) }
+      }
+    }
+
+    attacker = move.pose(frame)
+    replier = reply.pose(frame - start)
+    if frame >= live and not attacker.hit.is_empty() {
+      played.push(Exchange(attacker, replier))
+    } else if not replier.hit.is_empty() {
+      played.push(Exchange(Pose { ..attacker, hit: [] }, replier))
+    }
+  }
+
+  first = exchanges.join(played)
+  first.by_right.difference(first.by_left)
+}
+
+// The reply wins with some start from `earliest` on. Only the frames from that start on are played.
+pub spec fn can_win(move: Move, reply: Move, live: Int, earliest: Int, distance: Int) -> Bool {
+  any start in earliest..move.poses.size { wins(move, reply, max(live, start), start, distance) }
+}
+
+// For each frame, the distances from which the reply wins if it may start then or later. That's
+// worked out both ways, since the opponent may be free before the strike that they guarded is over.
+pub data Openings { unguarded: List<Distances>, guarded: List<Distances> }
+
+pub spec fn Openings.is_right_from(self, move: Move, reply: Move, first: Int) -> Bool {
+  @unguarded.size == move.poses.size + 1
+    and @guarded.size == move.poses.size + 1
+    and every earliest in max(first, 0)..move.poses.size + 1 {
+      every d in 0..endless {
+        @unguarded[earliest].has(d) == can_win(move, reply, 0, earliest, d)
+          and @guarded[earliest].has(d)
+            == can_win(move, reply, end_of_strike(move, earliest), earliest, d)
+      }
+    }
+}
+
+// Each start is played at most twice, however many frames the move can be guarded on.
+pub fn Openings.new(move: Move, reply: Move) -> Openings {
+  claim result.is_right_from(move, reply, 0)
+
+  never_wins = List.filled(move.poses.size + 1, Distances())
+  var found = Openings { unguarded: never_wins, guarded: never_wins }
+  for start in reverse 0..move.poses.size {
+    invariant found.is_right_from(move, reply, start)
+
+    found.unguarded[start] = found.unguarded[start + 1].union(play(move, reply, start, start))
+    found.guarded[start] = if move.poses[start].hit.is_empty() {
+      copy found.unguarded[start]
+    } else {
+      found.guarded[start + 1].union(play(move, reply, strike_end(move, start), start))
+    }
+  }
+
+  found
+}

@@ -1,0 +1,27 @@
+import ./moves { Frame, Rect }
+import ./samples { body, punch }
+
+const idle = Frame { hurt: [body] }
+const striking = Frame { hit: [Rect { x: 0, y: 50, w: 10, h: 10 }], hurt: [body] }
+
+// The distances from which a jab that reaches 0-39 wins, for each frame that it has to wait for.
+fn jab_openings(frames: [Frame], startup: Size) -> (List<Text>, List<Text>) {
+  found = Openings(Move("move", [body], frames), punch("jab", startup, 30))
+  (found.unguarded.map(set => set.text()), found.guarded.map(set => set.text()))
+}
+
+test "a reply has to land before the move is over" {
+  expect jab_openings([idle, idle, idle], 1).0 == ["0-39", "0-39", "-", "-"]
+}
+
+test "a reply may wait for the attacker to be vulnerable" {
+  expect jab_openings([Frame {}, idle, Frame {}], 0).0 == ["0-39", "0-39", "-", "-"]
+}
+
+test "a trade isn't a win, but a strike that was guarded can't trade" {
+  expect jab_openings([striking, striking], 0) == (["20-39", "20-39", "-"], ["0-39", "0-39", "-"])
+}
+
+test "the strike after the guarded one still hits the reply" {
+  expect jab_openings([striking, idle, striking], 2).1 == ["20-39", "-", "-", "-"]
+}
