@@ -106,3 +106,8 @@ pub fn Openings.new(move: Move, reply: Move) -> Openings {
 
   found
 }
+
+// Returns the distances from which the reply wins, if it may start on `earliest` or later.
+pub fn Openings.from(self, earliest: Size, live: Size) -> read Distances {
+  if earliest < live { @guarded[earliest] } else { @unguarded[earliest] }
+}

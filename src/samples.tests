@@ -94,3 +94,45 @@ pub fn model(left: TinyMove, right: TinyMove, delay: Int, distance: Int) -> Str 
 
   "miss"
 }
+
+// How a move leaves an opponent who guards. `harmless` has the frames whose strike they've guarded.
+data Guarded { free: Int?, distance: Int, harmless: List<Int> }
+
+fn guard(move: TinyMove, opponent: TinyMove, start: Int) -> Guarded {
+  var state = Guarded { free: none, distance: start, harmless: [] }, is_spent = false
+  for frame, now in move.frames {
+    hit = move.pixels(frame, 0, faces_right: true).hit
+    hurt = opponent.pixels(-1, state.distance, faces_right: false).hurt
+    if hit.is_empty() { is_spent = false }
+    if not is_spent and hit.any(pixel => hurt.has(pixel)) {
+      is_spent = true
+      state.free = frame + now.stun + 1
+      state.distance += now.push
+    }
+
+    if is_spent { state.harmless.push(frame) }
+  }
+
+  state
+}
+
+// It's none for a miss.
+pub fn model_advantage(move: TinyMove, opponent: TinyMove, distance: Int) -> Int? {
+  guard(move, opponent, distance).free.map(free => free - move.frames.size)
+}
+
+// Plays every start of the reply, pixel by pixel.
+pub fn model_punishes(move: TinyMove, reply: TinyMove, reaction: Int, distance: Int) -> Bool {
+  guarded = guard(move, reply, distance)
+  free = guarded.free else 0
+  for start in max(free, reaction)..move.frames.size {
+    for frame in free..move.frames.size {
+      a = move.pixels(frame, 0, faces_right: true)
+      b = reply.pixels(frame - start, guarded.distance, faces_right: false)
+      if not guarded.harmless.has(frame) and a.hit.any(pixel => b.hurt.has(pixel)) { break }
+      if b.hit.any(pixel => a.hurt.has(pixel)) { return true }
+    }
+  }
+
+  false
+}

@@ -1,0 +1,65 @@
+import tasks
+import ./moves { Frame, Length, Pixels, Push, Rect, Stun }
+import ./samples { Level, TinyMove, body, model_advantage, model_punishes, out_of_reach, punch }
+
+test "each distance has the cost that playing it pixel by pixel gives" (
+  move: TinyMove,
+  first: TinyMove,
+  second: TinyMove,
+  reaction: Level,
+) {
+  replies = [first, TinyMove { ..second, stance: first.stance }]
+  opponent = Fighter { stance: first.move().before.hurt, moves: replies.map(reply => reply.move()) }
+  found = rows(move.move(), opponent, reaction)
+  threat = reach.reach(move.move(), opponent.stance)
+  for distance in 0..=out_of_reach {
+    expected = Cost {
+      advantage: model_advantage(move, first, distance),
+      punished_by: replies.map(reply => model_punishes(move, reply, reaction, distance)),
+    }
+
+    expect found.filter(row => row.span.from <= distance < row.span.until).map(row => row.cost)
+      == [expected]
+    expect (expected.advantage is not none) == threat.stretch_from(distance).holds
+  }
+}
+
+const dot = Rect { x: 0, y: 0, w: 1, h: 1 }
+
+// A strike that lands on a `dot` at `count` distances starting with `from`, and then a pause.
+fn strike(from: Pixels, count: Length, stun: Stun, push: Push) -> List<Frame> {
+  [Frame { hit: [Rect { ..dot, x: from - 1, w: count }], stun, push }, Frame {}]
+}
+
+// Each strike pushes the nearer half of the distances onto the farther half, so no two of the first
+// 2^29 distances are guarded in the same way.
+fn halving_strikes() -> List<Frame> {
+  List
+    .filled_by(29, at => 1 << (28 - at))
+    .flat_map(half => strike((1 << 29) - 2 * half, half, 0, half))
+}
+
+fn advantages(frames: [Frame]) -> List<(Int, Int?)> {
+  opponent = Fighter { stance: [dot], moves: [Move("wait", [dot], [Frame {}])] }
+  tasks.isolated(limits: tasks.Limits { cpu: :total(5s) }, () => {
+    rows(Move("string", [dot], frames), opponent, 0)
+      .map(row => (Int(row.span.from), row.cost.advantage))
+  })
+}
+
+test "distances that are guarded in different ways, at the same cost, are quick" {
+  expect advantages(halving_strikes() + strike((1 << 29) - 1, 1, 3, 0)) == [(0, 2), (1 << 29, none)]
+}
+
+test "strikes that the opponent has been pushed clear of are quick" {
+  expect advantages(strike(0, 1 << 29, 59, 1 << 29) + halving_strikes())
+    == [(0, 0), (1 << 29, none)]
+}
+
+test "the opponent doesn't reply between two guarded strikes, however long the pause" {
+  fist = Frame { hit: [Rect { x: 0, y: 50, w: 30, h: 10 }], hurt: [body] }
+  move = Move("pause", [body], [fist] + List.filled(20, Frame { hurt: [body] }) + [fist])
+  found = rows(move, Fighter { stance: [body], moves: [punch("jab", 0, 30)] }, 0)
+  expect found[0]
+    == Row { span: Span { from: 0, until: 40 }, cost: Cost { advantage: 0, punished_by: [false] } }
+}
