@@ -8,12 +8,15 @@ and gives the exact starting distances at which each one wins, trades or misses.
     tmp/strike chart examples/karate.json jab axe-kick
     tmp/strike reach examples/karate.json
     tmp/strike answers examples/karate.json --against examples/staff.json --reaction 3
+    tmp/strike punish examples/karate.json lunge --against examples/staff.json
 
 - `chart FILE [MOVE] [REPLY]` draws who wins at each distance and timing, and then lists the exact
   intervals. Leave out a name to pair all the moves.
 - `reach FILE` shows where each move hits an opponent who stands still, and the gaps in that.
 - `answers FILE` shows which replies beat each move inside its reach, and lists the moves with no
   answer. A reply starts on the same frame or later, or at least `--reaction FRAMES` later.
+- `punish FILE [MOVE]` shows who is free first when a move is guarded, and which replies hit the
+  attacker before they recover from a guard or a miss. It takes `--reaction` too.
 
 The fighter faces their own moves, unless `--against FILE` names another fighter. The exit code is 0
 whatever is found, 1 for a mistake in a file, and 2 for a wrong argument or an unreadable file.
@@ -50,6 +53,31 @@ delay        left wins  trade  right wins    miss
 The distance is between the two fighters' starting points, and an interval includes both its ends.
 At a delay of -10, the kick starts 10 frames before the jab, and they trade from 48 to 73 pixels.
 Each column shows the outcome at its smallest distance, or `*` if it hides a whole interval.
+
+## Reading what a move costs
+The last command above prints:
+
+```text
+Advantage is how many frames sooner the attacker is free.
+
+lunge
+  distance  advantage  punished by
+  0-21      -6         -
+  22-92     -6         butt-strike
+  93-101    -6         -
+  102-109   -5         -
+  110-117   -4         -
+  118-142   miss       thrust, butt-strike
+  143-240   miss       thrust
+  241+      miss       -
+
+No move is safe on guard.
+```
+
+From 22 to 92 pixels the lunge is guarded, the opponent is free 6 frames before the attacker, and
+the butt-strike wins in that time. A reply starts from where the pushes left the opponent, once
+they're free, and not before frame `--reaction` of the move. A move is safe on guard if it's guarded
+somewhere, and punished nowhere that it's guarded.
 
 ## A fighter's file
 ```json

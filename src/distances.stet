@@ -174,7 +174,7 @@ pub fn Distances.text(self) -> Text {
   if @spans.is_empty() { "-" } else { @spans.map(span => span.text()).join(", ") }
 }
 
-fn Span.text(self) -> Text {
+pub fn Span.text(self) -> Text {
   last = @until - 1
   if @until == endless { "{@from}+" } else if last == @from { "{last}" } else { "{@from}-{last}" }
 }

@@ -18,14 +18,15 @@ data Options {
 type Command =
   | chart(file: cli.File, move: Text?, reply: Text?)  // show who wins at each distance and timing
   | reach(file: cli.File)  // show each move's reach, and the gaps in it
-  | answers(file: cli.File, AnswerOptions)  // show what beats each move, and which have no answer
+  | answers(file: cli.File, ReplyOptions)  // show what beats each move, and which have no answer
+  | punish(file: cli.File, move: Text?, ReplyOptions)  // show what a guarded or missed move costs
 
-data AnswerOptions {
+data ReplyOptions {
   reaction: answers.Reaction = 0,  // the fewest frames that the opponent needs to start a reply
 }
 
 Options is cli.Cli { against as "--against FILE", command as "COMMAND" }
-AnswerOptions is cli.Cli { reaction as "--reaction FRAMES" }
+ReplyOptions is cli.Cli { reaction as "--reaction FRAMES" }
 
 // Each holds the message for the user.
 type Failure = invalid_file(Text) | unreadable(Text) | no_such_move(Text)
@@ -81,7 +82,7 @@ fn print(text: Str) { io.with_stdout(add => add(text)) }
 // Without `--against`, the fighter's file is the opponent's too.
 spec fn Options.names(self, own: cli.File, other: cli.File) -> Bool {
   other == (@against else own) and match @command {
-    :chart(file, _, _) | :reach(file) | :answers(file, _) => own == file
+    :chart(file, _, _) | :reach(file) | :answers(file, _) | :punish(file, _, _) => own == file
   }
 }
 
@@ -97,13 +98,17 @@ fn run(options: Options) {
           :reach(_) => io.printed() == summaries.reach_report(fighter, opponent).bytes
           :answers(_, asked) =>
             io.printed() == summaries.answers_report(fighter, opponent, asked.reaction).bytes
+          :punish(_, move, asked) => any choose(_, _) returned shown {
+            is_chosen(shown, fighter, move)
+              and io.printed() == summaries.punish_report(shown, opponent, asked.reaction).bytes
+          }
         }
       }
     }
   }
 
   fighter = match options.command {
-    :chart(file, _, _) | :reach(file) | :answers(file, _) => load(file)
+    :chart(file, _, _) | :reach(file) | :answers(file, _) | :punish(file, _, _) => load(file)
   }
 
   opponent = if options.against is some(other) { load(other) } else { copy fighter }
@@ -111,6 +116,8 @@ fn run(options: Options) {
     :chart(_, move, reply) => print_charts(choose(fighter, move), choose(opponent, reply))
     :reach(_) => print(summaries.reach_report(fighter, opponent))
     :answers(_, asked) => print(summaries.answers_report(fighter, opponent, asked.reaction))
+    :punish(_, move, asked) =>
+      print(summaries.punish_report(choose(fighter, move), opponent, asked.reaction))
   }
 }
 

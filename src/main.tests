@@ -3,7 +3,7 @@ import json
 import shlex
 import server/scenarios { CommandResult, run_command, start_command }
 import ./sample_files { TinyFile, names }
-import ./sample_reports { Lines, answers_lines, cells, chart_lines, reach_lines }
+import ./sample_reports { Lines, answers_lines, cells, chart_lines, punish_lines, reach_lines }
 import ./samples { Level }
 
 const karate: Str = embed "../examples/karate.json"
@@ -46,6 +46,13 @@ test "chart draws a pairing, and then gives its exact distances" with scenarios 
 test "the chart in README.md is the one that's printed" with scenarios {
   with_tool(() => {
     expect readme.contains("```text\n{run_command("chart karate.json jab axe-kick").stdout}```")
+  })
+}
+
+test "the costs in README.md are those that are printed" with scenarios {
+  with_tool(() => {
+    printed = run_command("punish karate.json lunge --against staff.json").stdout
+    expect readme.contains("```text\n{printed}```")
   })
 }
 
@@ -143,6 +150,14 @@ test "each kind of mistake has its message and exit code, and prints no results"
   })
 }
 
+test "punish fails as the other commands do" with scenarios {
+  with_tool(() => {
+    rest = each("empty.json", "x", "karate.json --against x", "staff.json jab")
+    expect run_command("punish {rest}") == run_command("chart {rest}")
+    expect run_command(each("punish", "punish karate.json --reaction -1")).exit_code == 2
+  })
+}
+
 test "a reader that goes away ends the tool with 141" with scenarios {
   with_tool(() => {
     process = start_command("chart karate.json")
@@ -169,6 +184,12 @@ test "answers prints what the model finds" (fighter: TinyFile, opponent: TinyFil
     with scenarios {
   expected = answers_lines(fighter, opponent, reaction)
   expect_report("answers own.json --reaction {reaction}", fighter, opponent, expected)
+}
+
+test "punish prints what the model finds" (fighter: TinyFile, opponent: TinyFile, reaction: Level)
+    with scenarios {
+  expected = punish_lines(fighter, opponent, reaction)
+  expect_report("punish own.json --reaction {reaction}", fighter, opponent, expected)
 }
 
 test "chart prints what the model finds" (fighter: TinyFile, opponent: TinyFile) with scenarios {
@@ -220,7 +241,7 @@ fn read_list(list: Str) -> List<Text> {
   })
 }
 
-// Each of these moves has a gap, and no answer.
+// Each of these moves has a gap and no answer, and is safe on guard.
 fn file_naming(moves: [Text]) -> Text {
   boxes = `[{"x": 0, "y": 0, "w": 1, "h": 1}, {"x": 5, "y": 0, "w": 1, "h": 1}]`
   entries =
@@ -246,6 +267,7 @@ test "each list of moves reads back as just those moves" (drawn: Spellings) with
     for (printed, heading) in [
       (run_command("reach own.json").stdout, "Moves with a gap: "),
       (run_command("answers own.json").stdout, "Moves with no answer: "),
+      (run_command("punish own.json").stdout, "Safe on guard: "),
       (run_command("chart own.json missing").stderr, "The moves are: "),
     ] {
       list = printed.cut_text(heading).1 else panic("every move is listed")
@@ -293,4 +315,13 @@ test "names are refused, told apart and found by how they look" (first: Glyphs, 
   } else {
     expect (done.exit_code, done.stdout) == (1, "")
   }
+}
+
+test "a reply that looks like a dash is quoted, but only among the replies" with scenarios {
+  name = each("-", "-\u{200b}")
+  wait = `{"stance": [{"x": 0, "y": 0, "w": 1, "h": 1}], "moves": [{"name": "a", "frames": [{}]}]}`
+  files = [("own.json", "{wait}"), ("dash.json", file_naming([name]))]
+  expect cells(run_on_files("punish own.json --against dash.json", files).stdout)[4]
+    == ["1", "miss", "\"{name}\""]
+  expect run_on_files("punish dash.json", files).stdout.ends_with("\nSafe on guard: {name}\n")
 }

@@ -40,3 +40,10 @@ pub fn listed(name: Str) -> Text {
 
   if name.has(',') or name.has('"') { json.quote(name) } else { name }
 }
+
+// A lone "-" says that no reply punishes, so a move that looks like one is quoted there too.
+pub fn listed_as_reply(name: Str) -> Text {
+  claim if is_plain(name) { result == name }
+
+  if appearance(name) == "-" { json.quote(name) } else { listed(name) }
+}

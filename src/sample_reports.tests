@@ -1,7 +1,7 @@
 // What each command should print for tiny fighters, worked out from the pixel-by-pixel model alone.
 // Each line is a list of its cells, so the width of a table's columns doesn't matter.
 import ./sample_files { TinyFile, names }
-import ./samples { TinyMove, model, out_of_reach }
+import ./samples { TinyMove, model, model_advantage, model_punishes, out_of_reach }
 
 pub type Lines = List<List<Text>>
 
@@ -102,6 +102,41 @@ pub fn answers_lines(fighter: TinyFile, opponent: TinyFile, reaction: Int) -> Li
   }
 
   lines + [closing_line("no answer", faulty)]
+}
+
+// The advantage and the replies that punish, at one distance.
+fn cost_cells(move: TinyMove, replies: [TinyMove], reaction: Int, distance: Int) -> List<Text> {
+  advantage = match model_advantage(move, replies[0], distance) {
+    none => "miss"
+    some(frames) => if frames > 0 { "+{frames}" } else { "{frames}" }
+  }
+
+  var punishers = List<Text>()
+  for at, reply in replies {
+    if model_punishes(move, reply, reaction, distance) { punishers.push(names[at]) }
+  }
+
+  [advantage, if punishers.is_empty() { "-" } else { punishers.join(", ") }]
+}
+
+pub fn punish_lines(fighter: TinyFile, opponent: TinyFile, reaction: Int) -> Lines {
+  var lines: Lines = [["Advantage is how many frames sooner the attacker is free."]]
+  var safe = List<Text>()
+  for at, move in fighter.moves() {
+    lines.append([[names[at]], ["distance", "advantage", "punished by"]])
+    costs = List.filled_by(out_of_reach + 1, d => cost_cells(move, opponent.moves(), reaction, d))
+    var first = 0
+    for same in costs.chunks_by(cost => cost) {
+      lines.push([intervals(members(d => first <= d < first + same.size))] + same[0])
+      first += same.size
+    }
+
+    guarded = costs.filter(cost => cost[0] != "miss")
+    if guarded.size > 0 and guarded.all(cost => cost[1] == "-") { safe.push(names[at]) }
+  }
+
+  if safe.is_empty() { return lines + [["No move is safe on guard."]] }
+  lines + [["Safe on guard: {safe.join(", ")}"]]
 }
 
 // The mark at each distance. A tiny chart has a column for each pixel.

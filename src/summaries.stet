@@ -1,9 +1,10 @@
 // Lays out the findings about all of a fighter's moves.
 import unicode
 import ./answers { Reaction, works }
+import ./costs { Cost, Row }
 import ./distances { endless }
 import ./fighters { Fighter }
-import ./move_names { listed }
+import ./move_names { listed, listed_as_reply }
 import ./moves { Move, Rect, standing }
 import ./reach { hits, reach }
 
@@ -109,4 +110,45 @@ fn verdict(fault: Str, names: [Text]) -> Text {
   } else {
     "Moves with {fault}: {names.join(", ")}"
   }
+}
+
+pub fn punish_report(shown: [Move], opponent: Fighter, reaction: Reaction) -> Text {
+  replies = opponent.moves.map(reply => listed_as_reply(reply.name))
+  var report = "Advantage is how many frames sooner the attacker is free.\n\n", safe = List<Text>()
+  for move in shown {
+    rows = costs.rows(move, opponent, reaction)
+    report += "{move.name}\n{cost_table(rows, replies)}\n"
+    if looks_safe(rows) { safe.push(listed(move.name)) }
+  }
+
+  if safe.is_empty() { return report + "No move is safe on guard.\n" }
+  report + "Safe on guard: {safe.join(", ")}\n"
+}
+
+fn looks_safe(rows: [Row]) -> Bool {
+  rows.any(row => row.cost.advantage is not none)
+    and rows.all(row => row.cost.advantage is none or not row.cost.punished_by.has(true))
+}
+
+fn cost_table(rows: [Row], replies: [Text]) -> Text {
+  var cells: List<List<Text>> = [["", "distance", "advantage", "punished by"]]
+  for row in rows {
+    cells.push(["", row.span.text(), advantage_text(row.cost), punishers_text(row.cost, replies)])
+  }
+
+  unicode.format_table(cells, [])
+}
+
+fn advantage_text(cost: Cost) -> Text {
+  frames = cost.advantage else return "miss"
+  if frames > 0 { "+{frames}" } else { "{frames}" }
+}
+
+fn punishers_text(cost: Cost, replies: [Text]) -> Text {
+  var names = List<Str>()
+  for at, reply in replies {
+    if cost.punished_by[at] { names.push(reply) }
+  }
+
+  if names.is_empty() { "-" } else { names.join(", ") }
 }

@@ -34,7 +34,7 @@ expect_text out usage
 
 # Output that can't be written mustn't pass for a report with nothing in it.
 if [ -c /dev/full ]; then
-  for command in chart reach answers; do
+  for command in chart reach answers punish; do
     expect_exit 101 sh -c '"$0" "$1" fighter.json > /dev/full' "$PROGRAM" "$command"
     expect_text err 'the output is incomplete'
   done
