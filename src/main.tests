@@ -325,3 +325,297 @@ test "a reply that looks like a dash is quoted, but only among the replies" with
     == ["1", "miss", "\"{name}\""]
   expect run_on_files("punish dash.json", files).stdout.ends_with("\nSafe on guard: {name}\n")
 }
+
+// A fighter with these moves, each of which is a name and its entries.
+fn slim_fighter(moves: [(Str, List<Text>)]) -> Text {
+  written = moves.map(((name, entries)) => {
+    `{"name": ` + json.quote(name) + `, "frames": [` + entries.join(", ") + "]}"
+  })
+
+  `{"stance": [{"x": -5, "y": 0, "w": 10, "h": 20}], "moves": [` + written.join(", ") + "]}"
+}
+
+test "punish shows each move's advantage and what punishes it, and names the safe moves"
+    with scenarios {
+  fighter = slim_fighter([
+    (
+      "jab",
+      [
+        `{"repeat": 2}`,
+        `{"hit": [{"x": 0, "y": 10, "w": 20, "h": 4}], "stun": 4, "push": 3}`,
+        `{"repeat": 3}`,
+      ],
+    ),
+    (
+      "kick",
+      [
+        `{"repeat": 3}`,
+        `{"hit": [{"x": 0, "y": 10, "w": 30, "h": 4}], "stun": 2, "push": 5}`,
+        `{"repeat": 6}`,
+      ],
+    ),
+  ])
+
+  done = run_on_files("punish f.json", [("f.json", fighter)])
+  expect done == CommandResult {
+    stdout: """
+      Advantage is how many frames sooner the attacker is free.
+
+      jab
+        distance  advantage  punished by
+        0-24      +1         -
+        25-34     miss       kick
+        35+       miss       -
+
+      kick
+        distance  advantage  punished by
+        0-19      -4         jab, kick
+        20-29     -4         kick
+        30-34     -4         -
+        35+       miss       -
+
+      Safe on guard: jab
+
+      """,
+  }
+}
+
+test "a strike that travels is guarded once, on the first frame on which it lands" with scenarios {
+  fighter = slim_fighter([
+    (
+      "slide",
+      [
+        `{"repeat": 1}`,
+        `{"repeat": 4, "forward": 4, "hit": [{"x": 0, "y": 10, "w": 10, "h": 4}], "stun": 3, "push": 20}`,
+        `{"repeat": 3}`,
+      ],
+    ),
+    ("poke", [`{"repeat": 1}`, `{"hit": [{"x": 0, "y": 10, "w": 20, "h": 4}]}`, `{"repeat": 2}`]),
+  ])
+
+  done = run_on_files("punish f.json slide", [("f.json", fighter)])
+  expect done == CommandResult {
+    stdout: """
+      Advantage is how many frames sooner the attacker is free.
+
+      slide
+        distance  advantage  punished by
+        0-18      -3         slide, poke
+        19-20     -2         poke
+        21-22     -2         -
+        23-26     -1         -
+        27-30     0          -
+        31-40     miss       slide, poke
+        41-46     miss       slide
+        47+       miss       -
+
+      No move is safe on guard.
+
+      """,
+  }
+}
+
+test "pushes add up, and only the last stun counts" with scenarios {
+  fighter = slim_fighter([
+    (
+      "one-two",
+      [
+        `{"repeat": 1}`,
+        `{"hit": [{"x": 0, "y": 10, "w": 10, "h": 4}], "stun": 9, "push": 8}`,
+        `{"repeat": 1}`,
+        `{"hit": [{"x": 0, "y": 10, "w": 12, "h": 4}], "stun": 1, "push": 6}`,
+        `{"repeat": 4}`,
+      ],
+    ),
+    (
+      "jab",
+      [
+        `{"repeat": 2}`,
+        `{"hit": [{"x": 0, "y": 10, "w": 20, "h": 4}], "stun": 4, "push": 3}`,
+        `{"repeat": 3}`,
+      ],
+    ),
+  ])
+
+  done = run_on_files("punish f.json one-two", [("f.json", fighter)])
+  expect done == CommandResult {
+    stdout: """
+      Advantage is how many frames sooner the attacker is free.
+
+      one-two
+        distance  advantage  punished by
+        0         -3         one-two, jab
+        1-8       -3         jab
+        9-14      +3         -
+        15-16     -3         jab
+        17-24     miss       jab
+        25+       miss       -
+
+      No move is safe on guard.
+
+      """,
+  }
+}
+
+test "a later strike that misses the guard still hits a reply" with scenarios {
+  fighter = slim_fighter([
+    (
+      "feint",
+      [
+        `{"hit": [{"x": 0, "y": 10, "w": 10, "h": 4}], "push": 20}`,
+        `{"repeat": 1}`,
+        `{"hit": [{"x": 0, "y": 10, "w": 18, "h": 4}]}`,
+        `{"repeat": 1}`,
+      ],
+    ),
+  ])
+
+  opponent =
+    slim_fighter([("rush", [`{"forward": 10}`, `{"hit": [{"x": 0, "y": 10, "w": 20, "h": 4}]}`])])
+
+  done = run_on_files("punish f.json --against g.json", [("f.json", fighter), ("g.json", opponent)])
+  expect done == CommandResult {
+    stdout: """
+      Advantage is how many frames sooner the attacker is free.
+
+      feint
+        distance  advantage  punished by
+        0-2       -1         -
+        3-12      -3         -
+        13-14     -3         rush
+        15-22     -1         -
+        23-24     miss       -
+        25-34     miss       rush
+        35+       miss       -
+
+      No move is safe on guard.
+
+      """,
+  }
+}
+
+test "a reply may wait out invulnerable frames, and odd names are quoted" with scenarios {
+  fighter = slim_fighter([
+    (
+      "vanish, low",
+      [
+        `{"hit": [{"x": 0, "y": 10, "w": 10, "h": 4}], "stun": 1}`,
+        `{"repeat": 1}`,
+        `{"repeat": 5, "invulnerable": true}`,
+      ],
+    ),
+    (
+      "swing",
+      [
+        `{"hit": [{"x": 0, "y": 10, "w": 10, "h": 4}], "stun": 1}`,
+        `{"repeat": 5, "invulnerable": true}`,
+        `{"repeat": 1}`,
+      ],
+    ),
+    ("wait", [`{"repeat": 2}`]),
+  ])
+
+  opponent = slim_fighter([
+    ("1, 2", [`{"repeat": 1}`, `{"hit": [{"x": 0, "y": 10, "w": 10, "h": 4}]}`]),
+    ("-", [`{"repeat": 2}`, `{"hit": [{"x": 0, "y": 10, "w": 6, "h": 4}]}`]),
+  ])
+
+  done = run_on_files("punish f.json --against g.json", [("f.json", fighter), ("g.json", opponent)])
+  expect done == CommandResult {
+    stdout: """
+      Advantage is how many frames sooner the attacker is free.
+
+      vanish, low
+        distance  advantage  punished by
+        0-14      -5         -
+        15+       miss       -
+
+      swing
+        distance  advantage  punished by
+        0-10      -5         "1, 2", "-"
+        11-14     -5         "1, 2"
+        15+       miss       -
+
+      wait
+        distance  advantage  punished by
+        0-14      miss       "1, 2"
+        15+       miss       -
+
+      Safe on guard: "vanish, low"
+
+      """,
+  }
+}
+
+test "a reply doesn't start before the opponent can react" with scenarios {
+  fighter = slim_fighter([
+    (
+      "jab",
+      [
+        `{"repeat": 2}`,
+        `{"hit": [{"x": 0, "y": 10, "w": 20, "h": 4}], "stun": 4, "push": 3}`,
+        `{"repeat": 3}`,
+      ],
+    ),
+    (
+      "kick",
+      [
+        `{"repeat": 3}`,
+        `{"hit": [{"x": 0, "y": 10, "w": 30, "h": 4}], "stun": 2, "push": 5}`,
+        `{"repeat": 6, "hurt": [{"x": -5, "y": 0, "w": 25, "h": 20}]}`,
+      ],
+    ),
+  ])
+
+  done = run_on_files("punish f.json kick --reaction 7", [("f.json", fighter)])
+  expect done == CommandResult {
+    stdout: """
+      Advantage is how many frames sooner the attacker is free.
+
+      kick
+        distance  advantage  punished by
+        0-34      -4         jab
+        35-39     miss       jab
+        40+       miss       -
+
+      No move is safe on guard.
+
+      """,
+  }
+}
+
+test "a stun on an entry that doesn't strike is a mistake in the file" with scenarios {
+  fighter = slim_fighter([
+    ("jab", [`{"repeat": 2, "stun": 4}`, `{"hit": [{"x": 0, "y": 10, "w": 20, "h": 4}]}`]),
+  ])
+
+  done = run_on_files("punish f.json", [("f.json", fighter)])
+  expect (done.exit_code, done.stdout) == (1, "")
+  expect done.stderr.contains("stun")
+}
+
+test "reach ignores the largest stun and push" with scenarios {
+  fighter = slim_fighter([
+    (
+      "one-two",
+      [
+        `{"hit": [{"x": 0, "y": 10, "w": 10, "h": 4}], "stun": 1000, "push": 1000000000}`,
+        `{"repeat": 1}`,
+        `{"hit": [{"x": 30, "y": 10, "w": 5, "h": 4}], "stun": 0, "push": 0}`,
+      ],
+    ),
+  ])
+
+  done = run_on_files("reach f.json", [("f.json", fighter)])
+  expect done == CommandResult {
+    stdout: """
+      A move's reach is the distances from which it hits an opponent who stands still.
+
+      move     reach        gaps
+      one-two  0-14, 26-39  15-25
+
+      Moves with a gap: one-two
+
+      """,
+  }
+}
