@@ -23,13 +23,17 @@ has_line 'm100: reaches 0-159; unanswered at 159'
 has_line 'Moves with no answer: m1'
 "$PROGRAM" chart roster.json > out
 [ "$(grep -c '(left) against' out)" = 10000 ]
+"$PROGRAM" punish roster.json > out
+[ "$(grep -c 'punished by$' out)" = 100 ]
+has_line 'No move is safe on guard.'
 
 # Every number is at its limit, so the last frame strikes from a trillion pixels away.
 cat > far.json <<'END'
 {"stance": [{"x": -1000000000, "y": 1000000000, "w": 1000000000, "h": 1000000000}],
  "moves": [{"name": "warp", "frames": [
    {"repeat": 1000, "forward": 1000000000},
-   {"hit": [{"x": 1000000000, "y": 1000000000, "w": 1000000000, "h": 1000000000}]}]}]}
+   {"stun": 1000, "push": 1000000000,
+    "hit": [{"x": 1000000000, "y": 1000000000, "w": 1000000000, "h": 1000000000}]}]}]}
 END
 
 "$PROGRAM" reach far.json > out
@@ -38,3 +42,6 @@ has_line 'warp  1000000000001-1001999999999  -'
 has_line 'Moves with no answer: warp'
 "$PROGRAM" chart far.json > out
 grep -q '^0 .* 2000000000001-2001999999999 ' out
+"$PROGRAM" punish far.json > out
+has_line '  1000000000001-1001999999999  +1000      -'
+has_line 'Safe on guard: warp'

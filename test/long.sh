@@ -15,3 +15,6 @@ timeout 50 "$PROGRAM" chart charge.json > out || { echo "chart exited with $?"; 
 grep -qx '0  *-  *0-12054  *-  *12055+' out
 timeout 50 "$PROGRAM" answers charge.json > out || { echo "answers exited with $?"; exit 1; }
 grep -qx 'charge: reaches 0-6054; NO ANSWER' out
+timeout 50 "$PROGRAM" punish charge.json > out || { echo "punish exited with $?"; exit 1; }
+grep -qx '  0-56  *-2999  *charge' out
+grep -qx '  6053-6054  *0  *-' out
