@@ -117,8 +117,8 @@ These hold for all files and distances, and for all delays up to 2^56 frames eit
 
 - **Frames.** Once its JSON is decoded, a file is accepted just when no two moves share a name. Each
   move then has just the frames that its entries describe: each entry `repeat` times, moving every
-  time. A frame has the stance's boxes if `hurt` is left out, and nothing to be struck if `hurt` is
-  `[]` or the frame is `invulnerable`.
+  time, with its stun and push. A frame has the stance's boxes if `hurt` is left out, and nothing to
+  be struck if `hurt` is `[]` or the frame is `invulnerable`.
 - **Names.** Differing names of ASCII letters and digits are different moves, in a file and on the
   command line, and are listed without quotes.
 - **Outcomes.** Every distance has exactly one outcome for a pairing and timing. It's that of the
@@ -133,23 +133,32 @@ These hold for all files and distances, and for all delays up to 2^56 frames eit
 - **Answers.** Every reply that works is offered, once and in the file's order, and no other is.
   Inside the move's reach, each can win just where it says, and its latest delay is the last that
   works. A distance in the reach is called unanswered just when no reply wins there.
+- **Costs.** Every starting distance is in exactly one of a move's `punish` rows. They run from 0
+  upward, and a new one begins just where the advantage or the replies change. A row has the
+  advantage of the last guarded strike, and a reply is in it just when it punishes there. No reply
+  punishes at an advantage of 0 or more, and nothing hits an opponent who's free and stands still.
+- **Guarding.** A move is guarded at just the distances in its reach.
+- **Stuns and pushes** change no outcome of a pairing, at any distance or timing.
 - **Closing lists.** The last line that `reach` prints names just the moves with a gap. That of
-  `answers` names just the moves that hit a standing opponent and have no answer. Both keep the
-  file's order.
+  `answers` names just the moves that hit a standing opponent and have no answer. That of
+  `punish` names just the shown moves that are safe on guard. All keep the file's order.
 - **Commands.** Each uses the fighter, opponent, moves and reaction that its parsed options name.
-- Working out a chart's rows or a move's answers always ends, with no panic, given enough memory.
+- Working out a chart's rows, or a move's answers or costs, always ends, with no panic, given enough
+  memory.
 
 ### Where the proofs stop
 They start from the decoded JSON and the parsed options. Apart from the closing lists, they end at
-the rows, intervals and answers, before those are turned into text. So these are only tested:
+the rows, intervals, answers and costs, before those are turned into text. So these are only tested:
 
-- Decoding a file: its keys, ranges and names, and the defaults other than `hurt`'s.
+- Decoding a file: its keys, ranges and names, which entries may have a stun or a push, and the
+  defaults other than those of `hurt`, `stun` and `push`.
 - Parsing the command line, the error messages and the exit codes.
 - Which other names look the same, and which need quotes in a list, as a move named `1, 2` does.
+- That stuns and pushes change no byte of what `chart`, `reach` and `answers` print.
 - Writing intervals, tables and each move's heading, printing a chart for each pairing, and drawing
   it. Of the drawing, it's only proved that the scale reaches the distance that it's asked to.
 
-The tests run all three commands on small generated files, and compare every line with a model that
+The tests run all four commands on small generated files, and compare every line with a model that
 plays the moves pixel by pixel. Scripts run a roster of 100 moves, a move of 3,000 frames and the
 largest numbers. Speed is only tested.
 

@@ -1,10 +1,12 @@
 // What a guarded or missed move costs, at every starting distance: who is free first, and which
 // replies punish it.
+part proofs/costs
+
 import ./answers { Reaction }
-import ./contact { strikes }
+import ./contact { left_strikes, strikes }
 import ./distances { Distance, Distances, Span, endless }
 import ./fighters { Fighter }
-import ./guards { Guard, end_of_strike, last_guard, strike_end }
+import ./guards { Guard, end_of_strike, is_clear_from, last_guard, strike_end }
 import ./moves { Move, standing }
 import ./openings { Openings, can_win, wins }
 import ./reach { hits }
@@ -21,32 +23,33 @@ pub spec fn free_after(move: Move, guard: Guard) -> Int {
   guard.frame + move.pose_on(guard.frame).stun + 1
 }
 
-// The reply wins with some start on which the opponent is free, and has had time to react. `guard`
-// is the last strike that they guarded, and is none for a miss.
-pub spec fn punishes(move: Move, reply: Move, reaction: Int, guard: Guard?, distance: Int) -> Bool {
-  last = guard
-    else return any start in reaction..move.poses.size { wins(move, reply, 0, start, distance) }
-  any start in max(free_after(move, last), reaction)..move.poses.size {
-    wins(move, reply, end_of_strike(move, last.frame), start, last.distance)
+// The reply wins with some start on which the opponent is free, and has had time to react.
+pub spec fn punishes(move: Move, reply: Move, reaction: Int, distance: Int) -> Bool {
+  if last_guard(move, reply.before, 0, distance) is some(last) {
+    any start in max(free_after(move, last), reaction)..move.poses.size {
+      wins(move, reply, end_of_strike(move, last.frame), start, last.distance)
+    }
+  } else {
+    any start in reaction..move.poses.size { wins(move, reply, 0, start, distance) }
   }
 }
 
-pub spec fn Cost.is_for(
+pub spec fn Cost.has_advantage_of(self, move: Move, guard: Guard?) -> Bool {
+  last = guard else return @advantage is none
+  @advantage is some(frames) and frames == free_after(move, last) - move.poses.size
+}
+
+pub spec fn Cost.is_exact(
   self,
   move: Move,
-  replies: [Move],
+  opponent: Fighter,
   reaction: Int,
-  guard: Guard?,
   distance: Int,
 ) -> Bool {
-  @punished_by.size == replies.size
-    and (every i, reply in replies {
-      @punished_by[i] == punishes(move, reply, reaction, guard, distance)
-    })
-    and if guard is some(last) {
-      @advantage is some(frames) and frames == free_after(move, last) - move.poses.size
-    } else {
-      @advantage is none
+  @has_advantage_of(move, last_guard(move, standing(opponent.stance, 0), 0, distance))
+    and @punished_by.size == opponent.moves.size
+    and every i, reply in opponent.moves {
+      @punished_by[i] == punishes(move, reply, reaction, distance)
     }
 }
 
@@ -64,6 +67,18 @@ pub spec fn runs_to(rows: [Row], until: Int) -> Bool {
 }
 
 fn append(edit rows: List<Row>, take row: Row) {
+  proved require runs_to(rows, row.span.from)
+  claim runs_to(rows, old row.span.until)
+  claim every each in rows {
+    every d in each.span.from..each.span.until {
+      if d < old row.span.from {
+        has_cost(old rows, d, each.cost)
+      } else {
+        each.cost == old row.cost
+      }
+    }
+  }
+
   if rows.last() is some(last) and last.cost == row.cost {
     rows[rows.size - 1].span = Span { from: last.span.from, until: row.span.until }
   } else {
@@ -75,6 +90,10 @@ fn append(edit rows: List<Row>, take row: Row) {
 data Piece { cost: Cost, until: Distance }
 
 fn piece_at(rows: [Row], distance: Distance) -> Piece {
+  proved require runs_to(rows, endless), distance < endless
+  claim result.until > distance
+  claim every d in distance..result.until { has_cost(rows, d, result.cost) }
+
   row = rows[rows.partition_point(each => each.span.until <= distance)]
   Piece { cost: row.cost, until: row.span.until }
 }
@@ -86,10 +105,23 @@ type Matchup {
   reaction: Reaction,
   openings: List<Openings>,
 }
+  claim @openings.size == @opponent.moves.size
+  claim every i in 0..@openings.size { @openings[i].is_right_from(@move, @opponent.moves[i], 0) }
 
 // The cost if the last strike to land does so on the frame `guarded`, or if none lands. The
 // distance is where that leaves the opponent.
 fn Matchup.final_cost(self, guarded: Size?, distance: Distance) -> Piece {
+  proved require distance < endless
+  proved require if guarded is some(frame) { frame < @move.poses.size }
+  claim result.until > distance
+  claim every d in distance..result.until {
+    if guarded is some(frame) {
+      @is_cost(result.cost, Guard { frame, distance: d }, d)
+    } else {
+      @is_cost(result.cost, none, d)
+    }
+  }
+
   var free = 0, live = 0, advantage: Int? = none
   if guarded is some(frame) {
     free = frame + @move.poses[frame].stun + 1
@@ -99,7 +131,14 @@ fn Matchup.final_cost(self, guarded: Size?, distance: Distance) -> Piece {
 
   earliest = min(max(free, @reaction), @move.poses.size)
   var punished_by = List<Bool>(), until: Distance = endless
-  for reply in @openings {
+  for at, reply in @openings {
+    invariant punished_by.size == at and until > distance
+    invariant every i in 0..at {
+      every d in distance..until {
+        punished_by[i] == can_win(@move, @opponent.moves[i], live, earliest, d)
+      }
+    }
+
     stretch = reply.from(earliest, live).stretch_from(distance)
     punished_by.push(stretch.holds)
     until = min(until, stretch.until)
@@ -109,8 +148,18 @@ fn Matchup.final_cost(self, guarded: Size?, distance: Distance) -> Piece {
 }
 
 fn Matchup.miss_rows(self) -> List<Row> {
+  claim runs_to(result, endless)
+  claim every row in result {
+    every d in row.span.from..row.span.until { @is_cost(row.cost, none, d) }
+  }
+
   var rows = List<Row>(), from: Distance = 0
   while from < endless {
+    invariant runs_to(rows, from)
+    invariant every row in rows {
+      every d in row.span.from..row.span.until { @is_cost(row.cost, none, d) }
+    }
+
     Piece { cost, until } = @final_cost(none, from)
     append(edit rows, Row { span: Span { from, until }, cost })
     from = until
@@ -121,6 +170,15 @@ fn Matchup.miss_rows(self) -> List<Row> {
 
 // The cost of being guarded on this frame. `after` has the rows from the end of this strike on.
 fn Matchup.guarded_cost(self, frame: Size, after: [Row], distance: Distance) -> Piece {
+  proved require frame < @move.poses.size, @lands(frame, distance), runs_to(after, endless)
+  claim result.until > distance
+  claim every d in distance..result.until {
+    end = end_of_strike(@move, frame)
+    if @lands(frame, d) and @is_right_at(after, end, d + @move.poses[frame].push) {
+      @is_cost_from(result.cost, frame, d)
+    }
+  }
+
   push = @move.poses[frame].push
   later = piece_at(after, distance + push)
   if later.cost.advantage is not none { return Piece { ..later, until: later.until - push } }
@@ -128,11 +186,30 @@ fn Matchup.guarded_cost(self, frame: Size, after: [Row], distance: Distance) -> 
   Piece { ..own, until: min(own.until, later.until) - push }
 }
 
-// Returns the rows from this frame on, given where it's guarded, and the rows from the next frame
-// on.
+// Returns the rows from this frame on. `landed` is where it's guarded, and `next` has the rows from
+// the next frame on.
 fn Matchup.step_back(self, frame: Size, landed: Distances, next: [Row], after: [Row]) -> List<Row> {
+  proved require frame < @move.poses.size, runs_to(next, endless), runs_to(after, endless)
+  proved require every d in 0..endless {
+    if landed.has(d) { @lands(frame, d) }
+  }
+
+  claim runs_to(result, endless)
+  claim every row in result {
+    every d in row.span.from..row.span.until {
+      if @is_ready(frame, landed, next, after, d) { @is_cost_from(row.cost, frame, d) }
+    }
+  }
+
   var rows = List<Row>(), from: Distance = 0
   while from < endless {
+    invariant runs_to(rows, from)
+    invariant every row in rows {
+      every d in row.span.from..row.span.until {
+        if @is_ready(frame, landed, next, after, d) { @is_cost_from(row.cost, frame, d) }
+      }
+    }
+
     stretch = landed.stretch_from(from)
     piece = if stretch.holds { @guarded_cost(frame, after, from) } else { piece_at(next, from) }
     until = min(piece.until, stretch.until)
@@ -147,16 +224,60 @@ fn Matchup.step_back(self, frame: Size, landed: Distances, next: [Row], after: [
 // take a step for each pixel. This works back from the last frame instead, with rows by where the
 // opponent is by then. It skips the places that they can't be in, whose rows could double too.
 pub fn rows(move: Move, opponent: Fighter, reaction: Reaction) -> List<Row> {
+  claim terminates
+  claim never panics
+  claim runs_to(result, endless)
+  claim every row in result {
+    every d in row.span.from..row.span.until { row.cost.is_exact(move, opponent, reaction, d) }
+  }
+
+  // Every starting distance is in exactly one row.
+  claim every d in 0..endless {
+    result.count(row => row.span.from <= d < row.span.until) == 1
+  } by {
+    one_row_each(result, endless, d)
+  }
+
+  // A move is guarded at just the distances in its reach.
+  claim every row in result {
+    every d in row.span.from..row.span.until {
+      (row.cost.advantage is not none) == hits(move, standing(opponent.stance, 0), d)
+    }
+  }
+
+  // A move that leaves the attacker free no later than the opponent is never shown as punished.
+  claim every row in result {
+    if row.cost.advantage is some(frames) and frames >= 0 { not row.cost.punished_by.has(true) }
+  } by {
+    prove row.cost.is_exact(move, opponent, reaction, row.span.from)
+  }
+
   openings = opponent.moves.map(reply => Openings(move, reply))
   matchup = Matchup { move, opponent, reaction, openings }
   target = standing(opponent.stance, 0)
   possible = guards.whereabouts(move, target)
   var found = matchup.miss_rows(), after = copy found
   for frame, pose in reverse move.poses {
+    invariant matchup.is_right_in(found, frame, possible[frame])
+    invariant if not move.pose_on(frame).hit.is_empty() {
+      end = end_of_strike(move, frame)
+      matchup.is_right_in(after, end, possible[end])
+    }
+
     if pose.hit.is_empty() { continue }
     if move.pose(frame + 1).hit.is_empty() { after = copy found }
     landed = strikes(pose, target).intersection(possible[frame])
     if not landed.is_empty() { found = matchup.step_back(frame, landed, found, after) }
+  }
+
+  prove every row in found {
+    every d in row.span.from..row.span.until {
+      row.cost.is_exact(move, opponent, reaction, d)
+        and (row.cost.advantage is not none) == hits(move, target, d)
+    }
+  } by {
+    waiting_changes_nothing(matchup, row.cost, d)
+    guards.guarded_just_in_reach(move, target, d)
   }
 
   found

@@ -5,11 +5,14 @@
 import ./contact { left_strikes, strikes }
 import ./distances { Distances, endless }
 import ./moves { Move, Pose }
+import ./reach { hits }
 
 // A strike is an unbroken run of frames that have striking boxes. This is the first frame, from
 // `frame` on, that has none.
 pub spec fn end_of_strike(move: Move, frame: Int) -> Int {
   claim frame <= result <= max(frame, move.poses.size)
+  claim move.pose_on(result).hit.is_empty()
+  claim every each in frame..result { not move.pose_on(each).hit.is_empty() }
   decreases move.poses.size - frame
 
   if move.pose_on(frame).hit.is_empty() { frame } else { end_of_strike(move, frame + 1) }
@@ -44,6 +47,56 @@ pub spec fn last_guard(move: Move, target: Pose, frame: Int, distance: Int) -> G
 
   last_guard(move, target, end_of_strike(move, frame), distance + pose.push)
     else Guard { frame, distance: distance + pose.push }
+}
+
+// Nothing pushes the opponent before the first strike that lands, so a move is guarded at just the
+// distances in its reach.
+pub proof fn guarded_just_in_reach(move: Move, target: Pose, distance: Int) {
+  claim (last_guard(move, target, 0, distance) is not none) == hits(move, target, distance)
+
+  none_means_clear(move, target, 0, distance)
+}
+
+// No strike lands at this distance, from this frame on.
+pub spec fn is_clear_from(move: Move, target: Pose, first: Int, distance: Int) -> Bool {
+  every frame in first..move.poses.size { not left_strikes(move.pose_on(frame), target, distance) }
+}
+
+pub proof fn none_means_clear(move: Move, target: Pose, frame: Int, distance: Int) {
+  claim (last_guard(move, target, frame, distance) is none)
+    == is_clear_from(move, target, frame, distance)
+  decreases move.poses.size - frame
+
+  if frame < move.poses.size { none_means_clear(move, target, frame + 1, distance) }
+}
+
+// An opponent who's called free is never hit while they stand and wait.
+pub proof fn nothing_lands_after_the_last_guard(
+  move: Move,
+  target: Pose,
+  frame: Int,
+  distance: Int,
+) {
+  claim if last_guard(move, target, frame, distance) is some(last) {
+    is_clear_from(move, target, end_of_strike(move, last.frame), last.distance)
+  }
+
+  decreases move.poses.size - frame
+
+  if frame < move.poses.size {
+    pose = move.pose_on(frame)
+    if left_strikes(pose, target, distance) {
+      none_means_clear(move, target, end_of_strike(move, frame), distance + pose.push)
+      nothing_lands_after_the_last_guard(
+        move,
+        target,
+        end_of_strike(move, frame),
+        distance + pose.push,
+      )
+    } else {
+      nothing_lands_after_the_last_guard(move, target, frame + 1, distance)
+    }
+  }
 }
 
 // If this frame may find the opponent at some distance, so may the next that could strike them.

@@ -7,6 +7,7 @@ import ./distances { Distances, endless }
 import ./exchanges { Exchange, first_contact }
 import ./guards { end_of_strike, strike_end }
 import ./moves { Move, Pose }
+import ./pairing { gives, is_clear_before }
 
 pub spec fn is_struck(move: Move, reply: Move, start: Int, distance: Int, frame: Int) -> Bool {
   left_strikes(move.pose_on(frame), reply.pose_on(frame - start), distance)
@@ -32,6 +33,19 @@ pub spec fn wins_before(
   any hit in start..end {
     lands(move, reply, start, distance, hit)
       and every frame in live..hit + 1 { not is_struck(move, reply, start, distance, frame) }
+  }
+}
+
+// With no box made harmless, such a win is one by the usual rules of contact, as a chart shows it.
+pub proof fn a_win_is_outright(move: Move, reply: Move, start: Size, distance: Int, end: Int) {
+  require wins_before(move, reply, 0, start, distance, end)
+  claim gives(move, reply, start, distance, :right)
+  decreases end
+
+  if wins_before(move, reply, 0, start, distance, end - 1) {
+    a_win_is_outright(move, reply, start, distance, end - 1)
+  } else {
+    prove is_clear_before(move, reply, start, distance, end - 1)
   }
 }
 

@@ -4,7 +4,7 @@
 import ./contact { Outcome, frame_outcome, left_strikes, right_strikes }
 import ./distances { Distance, Distances, endless }
 import ./exchanges { Exchange, first_contact }
-import ./moves { Move }
+import ./moves { Move, Pose }
 
 // How many frames after the left move the right one starts. No move is longer than this range.
 pub type Delay = Int where -(1 << 56) <= it <= 1 << 56
@@ -241,4 +241,32 @@ pub proof fn invulnerable_is_never_struck(
 
   claim not outcomes(left, right, delay).left.has(distance)
   claim not outcomes(left, right, delay).trade.has(distance)
+}
+
+// The two moves differ in nothing but their stuns and pushes.
+pub spec fn is_same_but_for_guarding(a: Move, b: Move) -> Bool {
+  every frame: Int {
+    Pose { ..a.pose_on(frame), stun: 0, push: 0 } == Pose { ..b.pose_on(frame), stun: 0, push: 0 }
+  }
+}
+
+// Charts, reaches and answers are all made of these outcomes.
+pub proof fn stuns_and_pushes_change_no_outcome(
+  left: Move,
+  right: Move,
+  new_left: Move,
+  new_right: Move,
+  delay: Delay,
+) {
+  require is_same_but_for_guarding(left, new_left), is_same_but_for_guarding(right, new_right)
+
+  spec found = outcomes(left, right, delay)
+  spec changed = outcomes(new_left, new_right, delay)
+  claim every outcome: Outcome { found.of(outcome) == changed.of(outcome) } by {
+    prove every d: Int, frame: Int {
+      outcome_on(left, right, delay, d, frame) == outcome_on(new_left, new_right, delay, d, frame)
+    }
+
+    distances.same_members_are_equal(found.of(outcome), changed.of(outcome))
+  }
 }

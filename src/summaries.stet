@@ -1,9 +1,12 @@
 // Lays out the findings about all of a fighter's moves.
+part proofs/summaries
+
 import unicode
 import ./answers { Reaction, works }
-import ./costs { Cost, Row }
+import ./costs { Cost, Row, punishes }
 import ./distances { endless }
 import ./fighters { Fighter }
+import ./guards
 import ./move_names { listed, listed_as_reply }
 import ./moves { Move, Rect, standing }
 import ./reach { hits, reach }
@@ -112,11 +115,38 @@ fn verdict(fault: Str, names: [Text]) -> Text {
   }
 }
 
+// The move is guarded at some distance, and no reply punishes it at any where it's guarded.
+pub spec fn is_safe(move: Move, opponent: Fighter, reaction: Int) -> Bool {
+  target = standing(opponent.stance, 0)
+  (any d in 0..endless { hits(move, target, d) }) and every d in 0..endless {
+    if hits(move, target, d) {
+      every reply in opponent.moves { not punishes(move, reply, reaction, d) }
+    }
+  }
+}
+
+// The report's last line names just these moves, in order.
+pub spec fn calls_safe(report: [u8], safe: [Move]) -> Bool {
+  if safe.is_empty() {
+    report.ends_with("\nNo move is safe on guard.\n")
+  } else {
+    report.ends_with("\nSafe on guard: {safe.map(move => listed(move.name)).join(", ")}\n")
+  }
+}
+
 pub fn punish_report(shown: [Move], opponent: Fighter, reaction: Reaction) -> Text {
+  claim calls_safe(result, shown.filter(move => is_safe(move, opponent, reaction)))
+
   replies = opponent.moves.map(reply => listed_as_reply(reply.name))
   var report = "Advantage is how many frames sooner the attacker is free.\n\n", safe = List<Text>()
-  for move in shown {
+  for at, move in shown {
+    invariant safe == shown[..at]
+      .filter(each => is_safe(each, opponent, reaction))
+      .map(each => listed(each.name))
+    invariant report.ends_with("\n")
+
     rows = costs.rows(move, opponent, reaction)
+    proof rows_show_safety(rows, move, opponent, reaction)
     report += "{move.name}\n{cost_table(rows, replies)}\n"
     if looks_safe(rows) { safe.push(listed(move.name)) }
   }
@@ -126,6 +156,8 @@ pub fn punish_report(shown: [Move], opponent: Fighter, reaction: Reaction) -> Te
 }
 
 fn looks_safe(rows: [Row]) -> Bool {
+  claim result == shows_safe(rows)
+
   rows.any(row => row.cost.advantage is not none)
     and rows.all(row => row.cost.advantage is none or not row.cost.punished_by.has(true))
 }
