@@ -155,11 +155,6 @@ fn Matchup.miss_rows(self) -> List<Row> {
 
   var rows = List<Row>(), from: Distance = 0
   while from < endless {
-    invariant runs_to(rows, from)
-    invariant every row in rows {
-      every d in row.span.from..row.span.until { @is_cost(row.cost, none, d) }
-    }
-
     Piece { cost, until } = @final_cost(none, from)
     append(edit rows, Row { span: Span { from, until }, cost })
     from = until
@@ -203,7 +198,6 @@ fn Matchup.step_back(self, frame: Size, landed: Distances, next: [Row], after: [
 
   var rows = List<Row>(), from: Distance = 0
   while from < endless {
-    invariant runs_to(rows, from)
     invariant every row in rows {
       every d in row.span.from..row.span.until {
         if @is_ready(frame, landed, next, after, d) { @is_cost_from(row.cost, frame, d) }

@@ -22,11 +22,7 @@ pub fn strike_end(move: Move, frame: Size) -> Size {
   claim result == end_of_strike(move, frame)
 
   var end: Size = frame
-  while end < move.poses.size and not move.poses[end].hit.is_empty() {
-    invariant end_of_strike(move, end) == end_of_strike(move, frame)
-
-    end += 1
-  }
+  while end < move.poses.size and not move.poses[end].hit.is_empty() { end += 1 }
 
   end
 }
@@ -123,7 +119,6 @@ pub fn whereabouts(move: Move, target: Pose) -> List<Distances> {
   var sets = List.filled(move.poses.size + 1, Distances())
   sets[0] = Distances().complement()
   for frame, pose in move.poses {
-    invariant sets.size == move.poses.size + 1
     invariant every d in 0..endless { sets[0].has(d) }
     invariant every done in 0..frame { is_followed(sets, move, target, done) }
 

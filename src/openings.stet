@@ -44,8 +44,6 @@ pub proof fn a_win_is_outright(move: Move, reply: Move, start: Size, distance: I
 
   if wins_before(move, reply, 0, start, distance, end - 1) {
     a_win_is_outright(move, reply, start, distance, end - 1)
-  } else {
-    prove is_clear_before(move, reply, start, distance, end - 1)
   }
 }
 

@@ -81,10 +81,12 @@ pub fn timings(left: Move, right: Move) -> List<Timing> {
       if open.covers(each) and each < delay { is_exact(open.outcomes, left, right, each) }
     }
 
+    // The finished rows have each delay that the open one doesn't, just once.
     invariant every each: Int {
       rows.count(row => row.covers(each)) == if open.covers(each) { 0 } else { 1 }
     }
 
+    // The open row can't be joined to the one before it.
     invariant if rows.size > 0 { rows[rows.size - 1].outcomes != open.outcomes }
 
     outcomes = pairing.outcomes(left, right, delay)

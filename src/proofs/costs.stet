@@ -94,31 +94,7 @@ proof fn can_punish_is_the_rule(move: Move, reply: Move, reaction: Int, distance
 
   if last_guard(move, reply.before, 0, distance) is some(last) {
     guards.nothing_lands_after_the_last_guard(move, reply.before, 0, distance)
-    clear_frames_change_nothing(
-      move,
-      reply,
-      end_of_strike(move, last.frame),
-      max(free_after(move, last), reaction),
-      last.distance,
-    )
   } else {
     guards.none_means_clear(move, reply.before, 0, distance)
-    clear_frames_change_nothing(move, reply, 0, reaction, distance)
-  }
-}
-
-proof fn clear_frames_change_nothing(
-  move: Move,
-  reply: Move,
-  live: Int,
-  earliest: Int,
-  distance: Int,
-) {
-  require is_clear_from(move, reply.before, live, distance)
-  claim can_win(move, reply, live, earliest, distance)
-    == any start in earliest..move.poses.size { wins(move, reply, live, start, distance) }
-
-  prove every start in earliest..move.poses.size {
-    wins(move, reply, max(live, start), start, distance) == wins(move, reply, live, start, distance)
   }
 }

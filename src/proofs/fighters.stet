@@ -55,6 +55,7 @@ proof fn one_more_entry(before: [Frame], frames: [Frame], entries: [FrameEntry],
       and frames[..end].sum(frame => frame.up)
         == rise(entries[..last]) + (end - before.size) * entry.up
   } by {
+    // Each repeat makes the entry's movement again.
     repeats_add_up(frames, before.size, end, entry.forward, entry.up)
   }
 

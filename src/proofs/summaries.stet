@@ -17,14 +17,6 @@ proof fn rows_show_safety(rows: [Row], move: Move, opponent: Fighter, reaction: 
   } by {
     guards.guarded_just_in_reach(move, target, d)
   }
-
-  prove every row in rows {
-    says_the_same(row.cost, move, opponent, reaction, row.span.from)
-  }
-
-  prove every d in 0..endless {
-    any row in rows { says_the_same(row.cost, move, opponent, reaction, d) }
-  }
 }
 
 spec fn shows_safe(rows: [Row]) -> Bool {
