@@ -40,9 +40,9 @@ None.
 - `"hurt": null` is the same as leaving `hurt` out. `invulnerable` overrides a frame's own `hurt`.
 - `stun` and `push` are refused on an entry with no striking box, even if they're 0. Neither can be
   null. The message names the key.
-- A strike is an unbroken run of frames that have striking boxes, however many entries it spans. It's
-  guarded on the first frame on which it lands, and is harmless from then on. That frame's `push`
-  moves the opponent back once, from the next frame on, and later strikes have to land there.
+- A strike is an unbroken run of frames that have striking boxes, however many entries it spans.
+  It's guarded on the first frame on which it lands, and is harmless from then on. That frame's
+  `push` moves the opponent back once, from the next frame on, and later strikes have to land there.
 - The opponent is free on frame C + S + 1, if the last guarded strike lands on frame C with stun S,
   and on frame 0 after a miss. They never reply between two guarded strikes, however long the pause.
 - A reply punishes if it can start once the opponent is free, and no sooner than frame `--reaction`,

@@ -124,7 +124,8 @@ These hold for all files and distances, and for all delays up to 2^56 frames eit
 - **Outcomes.** Every distance has exactly one outcome for a pairing and timing. It's that of the
   earliest frame on which a strike lands, a trade if both land then, and a miss if none ever does. A
   strike lands just when it shares a pixel with a box that can be struck.
-- **Sides.** Swapping the fighters and mirroring the stage swaps the winner, and changes no interval.
+- **Sides.** Swapping the fighters and mirroring the stage swaps the winner, and changes no
+  interval.
 - **Invulnerability.** Neither fighter can be struck on an invulnerable frame.
 - **Rows.** Each delay is in exactly one of a chart's rows, and that row's intervals are right for
   it. The rows are in order, none is empty, and one only ends where an outcome changes.
@@ -140,8 +141,8 @@ These hold for all files and distances, and for all delays up to 2^56 frames eit
 - **Guarding.** A move is guarded at just the distances in its reach.
 - **Stuns and pushes** change no outcome of a pairing, at any distance or timing.
 - **Closing lists.** The last line that `reach` prints names just the moves with a gap. That of
-  `answers` names just the moves that hit a standing opponent and have no answer. That of
-  `punish` names just the shown moves that are safe on guard. All keep the file's order.
+  `answers` names just the moves that hit a standing opponent and have no answer. That of `punish`
+  names just the shown moves that are safe on guard. All keep the file's order.
 - **Commands.** Each uses the fighter, opponent, moves and reaction that its parsed options name.
 - Working out a chart's rows, or a move's answers or costs, always ends, with no panic, given enough
   memory.
