@@ -1,12 +1,15 @@
 # Notes
 
 ## Open questions
-None.
+- Should anyone win when two moves have equal priorities and start on the same frame? The ticket
+  says that moves with priorities don't trade, but neither started first. Giving it to a side would
+  break rule 3, as when a move meets itself. So for now it stays a trade.
 
 ## Rules that must always hold
 1. Every whole-pixel distance has exactly one outcome, for a given pairing and timing.
 2. That outcome is what I'd see by playing the two moves frame by frame from that distance. Only the
-   earliest contact decides it, and it's a trade just when both strike on that frame.
+   earliest contact decides it. If both strike on that frame it's a trade, unless both moves have a
+   priority. Then the higher wins, or between equals the one that started first, if either did.
 3. Swapping the fighters and mirroring the stage swaps the winner and changes nothing else.
 4. Nobody is struck on a frame on which they're invulnerable.
 5. Every relative start time is in exactly one row, and neighboring rows differ in their outcomes.
@@ -19,6 +22,9 @@ None.
 10. A move is guarded at just the distances in its reach.
 11. Stuns and pushes change nothing that `chart`, `reach` or `answers` prints.
 12. Differing names of ASCII letters and digits are different moves, and are listed unquoted.
+13. Priorities only ever turn a trade into a win. Every other win, and every miss, stays as it was,
+    and so do a move's reach and advantage.
+14. Files with no priorities print just what they did before there were priorities.
 
 ## Other rules
 - An answer is a reply that starts on the same frame or later, and wins outright, from a distance in
@@ -40,6 +46,9 @@ None.
 - `"hurt": null` is the same as leaving `hurt` out. `invulnerable` overrides a frame's own `hurt`.
 - `stun` and `push` are refused on an entry with no striking box, even if they're 0. Neither can be
   null. The message names the key.
+- A win by priority is an outright win, in `answers` and `punish` too. A reply never starts first,
+  so there it needs the higher priority. A strike that's been guarded beats no reply, whatever its
+  priority, but a later strike of the same move can.
 - A strike is an unbroken run of frames that have striking boxes, however many entries it spans.
   It's guarded on the first frame on which it lands, and is harmless from then on. That frame's
   `push` moves the opponent back once, from the next frame on, and later strikes have to land there.
