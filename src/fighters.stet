@@ -3,7 +3,7 @@ part proofs/fighters
 
 import json { Json }
 import ./move_names { Name, appearance, is_plain }
-import ./moves { Frame, Move, Pixels, Pose, Push, Rect, Stun, is_standing, standing }
+import ./moves { Frame, Move, Pixels, Pose, Priority, Push, Rect, Stun, is_standing, standing }
 
 pub data Fighter { stance: List<Rect>, moves: List<Move> }
   where every move in moves { move.before == standing(stance, 0) }
@@ -12,7 +12,7 @@ pub data Fighter { stance: List<Rect>, moves: List<Move> }
 pub data Invalid { message: Text }
 
 data FighterEntry is Json { stance: List<Rect>, moves: MoveEntries }
-data MoveEntry is Json { name: Name, frames: FrameEntries }
+data MoveEntry { name: Name, priority: Priority? = none, frames: FrameEntries }
 
 data FrameEntry {
   repeat: Repeat = 1,
@@ -27,7 +27,9 @@ data FrameEntry {
   where stun is none or hit.size > 0, "stun needs a striking box",
     push is none or hit.size > 0, "push needs a striking box"
 
-// A null `stun` or `push` is refused like any other null number, and isn't taken as left out.
+// A null `priority`, `stun` or `push` is refused like any other null number, and isn't taken as
+// left out.
+MoveEntry is Json { null_is_none = false }
 FrameEntry is Json { null_is_none = false }
 
 type MoveEntries = List<MoveEntry> where it.size > 0, "needs at least one move"
@@ -47,6 +49,7 @@ spec fn is_read_from(fighter: Fighter, file: FighterEntry) -> Bool {
 spec fn follows(move: Move, written: MoveEntry, stance: [Rect]) -> Bool {
   entries = written.frames
   move.name == written.name
+    and move.priority == written.priority
     and is_standing(move.before, stance, 0)
     and is_standing(move.after, stance, advance(entries))
     and move.poses.size == duration(entries)
@@ -150,7 +153,7 @@ fn MoveEntry.expand(self, stance: [Rect]) -> Move {
     proof one_more_entry(before, frames, @frames[..at + 1], stance)
   }
 
-  Move(@name, stance, frames)
+  Move(@name, stance, frames, @priority)
 }
 
 pub fn Fighter.move_named(self, name: Str) -> read Move? {

@@ -40,6 +40,7 @@ test "a key that's left out has its default" (file: TinyFile) {
   expect read_moves.map(move => move.name) == sample_files.names[..file.roster.size]
   expect read_moves.map(move => (move.before, move.poses, move.after))
     == file.moves().map(tiny => tiny.move()).map(move => (move.before, move.poses, move.after))
+  expect read_moves.map(move => move.priority) == file.moves().map(tiny => tiny.move().priority)
 }
 
 test "a `hurt` of null is left out, and an invulnerable frame ignores its own boxes" {
@@ -74,6 +75,29 @@ test "a stun or a push is a whole number in its range" {
   expect complaint(with_frame(entry + "{each(-1, most + 1)}}")) == "{place}: must be 0 to {most}"
   expect complaint(with_frame(entry + "1.5}")) == "{place}: must be a whole number"
   expect complaint(with_frame(entry + "null}")) == "{place}: is null"
+}
+
+fn with_priority(value: Str) -> Text {
+  file_with(`{"name": "a", "frames": [{}], "priority": ` + value + "}")
+}
+
+test "a priority is a whole number from 0 to 100, and leaving it out isn't 0" {
+  priority = each(0, 100)
+  expect parse(with_priority("{priority}")).moves[0].priority == Priority(priority)
+  expect parse(with_frame("\{}")).moves[0].priority is none
+}
+
+test "any other priority is refused by a message that names the key" {
+  place = `"moves[0].priority"`
+  expect complaint(with_priority(each("-1", "101"))) == "{place}: must be 0 to 100"
+  expect complaint(with_priority("1.5")) == "{place}: must be a whole number"
+  expect complaint(with_priority("null")) == "{place}: is null"
+  expect complaint(with_priority(each(`"5"`, "true", "[5]", "\{}", "1e99"))).starts_with(place)
+}
+
+test "a priority belongs to a move, and is an unknown key in a frame" {
+  expect complaint(with_frame(`{"priority": 5}`))
+    == `"moves[0].frames[0]": line 2: the name at column 37 isn't allowed here`
 }
 
 test "a file needs moves, and each needs frames and a name of its own" {

@@ -11,6 +11,9 @@ pub type Length = Int where 1 <= it <= 1_000_000_000
 pub type Stun = Int where 0 <= it <= 1000
 pub type Push = Int where 0 <= it <= 1_000_000_000
 
+// How strong a move is when both fighters strike on the same frame.
+pub type Priority = Int where 0 <= it <= 100
+
 // Where a fighter has got to. A move that went further than this wouldn't fit in memory.
 pub type Offset = Int where -(1 << 60) <= it <= 1 << 60
 
@@ -41,6 +44,7 @@ pub data Pose {
 
 pub type Move {
   pub readonly name: Text,
+  pub readonly priority: Priority?,  // With none, it trades with any move.
   pub readonly before: Pose,
   pub readonly poses: List<Pose>,
   pub readonly after: Pose,
@@ -49,8 +53,8 @@ pub type Move {
   claim @before.hit.is_empty() and @after.hit.is_empty()
 
 // `stance` has the boxes that can be struck while the fighter stands still.
-pub fn Move.new(name: Str, stance: [Rect], frames: [Frame]) -> Move {
-  claim result.name == name
+pub fn Move.new(name: Str, stance: [Rect], frames: [Frame], priority: Priority? = none) -> Move {
+  claim result.name == name and result.priority == priority
   claim is_standing(result.before, stance, 0)
   claim is_standing(result.after, stance, frames.sum(frame => frame.forward))
   claim result.poses.size == frames.size
@@ -70,7 +74,7 @@ pub fn Move.new(name: Str, stance: [Rect], frames: [Frame]) -> Move {
     })
   }
 
-  Move { name, before: standing(stance, 0), poses, after: standing(stance, x) }
+  Move { name, priority, before: standing(stance, 0), poses, after: standing(stance, x) }
 }
 
 pub fn standing(stance: [Rect], x: Offset) -> Pose {

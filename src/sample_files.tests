@@ -24,7 +24,8 @@ fn TinyEntry.as_written(self) -> TinyEntry {
 }
 
 pub type TinyEntries = List<TinyEntry> where 1 <= it.size <= 3
-pub type TinyRoster = List<TinyEntries> where 1 <= it.size <= 3
+pub data TinyMoveEntry { priority: Level?, entries: TinyEntries }
+pub type TinyRoster = List<TinyMoveEntry> where 1 <= it.size <= 3
 pub data TinyFile { stance: TinyRect, roster: TinyRoster }
 
 // These aren't in alphabetical order, so a test notices if the file's order is lost.
@@ -58,16 +59,18 @@ fn TinyEntry.text(self) -> Text {
 pub fn TinyFile.text(self) -> Text {
   moves = List.filled_by(@roster.size, at => object([
     ("name", "\"{names[at]}\""),
-    ("frames", array(@roster[at].map(entry => entry.text()))),
+    ("priority", @roster[at].priority.map(it => "{it}")),
+    ("frames", array(@roster[at].entries.map(entry => entry.text()))),
   ]))
 
   object([("stance", boxes_text((@stance, none))), ("moves", array(moves))])
 }
 
 pub fn TinyFile.moves(self) -> List<TinyMove> {
-  @roster.map(entries => TinyMove {
+  @roster.map(move => TinyMove {
     stance: @stance,
-    frames: entries.flat_map(entry => List.filled(entry.repeat else 1, TinyFrame {
+    priority: move.priority,
+    frames: move.entries.flat_map(entry => List.filled(entry.repeat else 1, TinyFrame {
       hit: entry.hit else (none, none),
       hurt: entry.hurt else (@stance, none),
       forward: entry.forward else 0,
@@ -80,7 +83,8 @@ pub fn TinyFile.moves(self) -> List<TinyMove> {
 }
 
 pub fn TinyFile.without_stuns_or_pushes(self) -> TinyFile {
-  TinyFile { stance: @stance, roster: @roster.map(entries => stripped(entries)) }
+  roster = @roster.map(move => TinyMoveEntry { ..move, entries: stripped(move.entries) })
+  TinyFile { stance: @stance, roster }
 }
 
 fn stripped(entries: TinyEntries) -> TinyEntries {

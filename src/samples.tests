@@ -28,7 +28,7 @@ pub data TinyFrame {
 }
 
 pub type TinyFrames = List<TinyFrame> where it.size <= 6
-pub data TinyMove { stance: TinyRect, frames: TinyFrames }
+pub data TinyMove { stance: TinyRect, frames: TinyFrames, priority: Level? = none }
 
 // No two tiny moves can meet from this far apart.
 pub const out_of_reach = 50
@@ -48,7 +48,7 @@ pub fn TinyMove.move(self) -> Move {
     push: frame.push,
   })
 
-  Move("tiny", rects((@stance, none)), frames)
+  Move("tiny", rects((@stance, none)), frames, @priority.map(it => moves.Priority(it)))
 }
 
 // The pixels of the stage that strike, and those that can be struck.
