@@ -25,6 +25,18 @@ test "a trade isn't an answer, and nor is a hit from outside the move's reach" {
     .has_no_answer()
 }
 
+test "a reply that lands on the same frame is an answer only with the higher priority" {
+  kick = punch("kick", 5, 60, priority: 2)
+  replies = [
+    punch("light", 2, 30, priority: 1),
+    punch("even", 2, 30, priority: 2),
+    punch("heavy", 2, 30, priority: 3),
+    punch("plain", 2, 30),
+  ]
+
+  expect find(kick, fighter(replies), 0).answers.map(answer => answer.latest) == [2, 2, 3, 2]
+}
+
 test "a move that threatens nobody needs no answer" {
   step = Move("step", [body], [moves.Frame { forward: 3, hurt: [body] }])
   expect not find(step, fighter([punch("jab", 2, 30)]), 0).has_no_answer()

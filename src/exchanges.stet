@@ -21,6 +21,19 @@ pub fn Exchange.new(left: Pose, right: Pose) -> Exchange {
   Exchange { by_left: strikes(left, right), by_right: strikes(right, left) }
 }
 
+// Gives this outcome to the distances from which both strike.
+pub fn Exchange.settled(take self, tie: Outcome) -> Exchange {
+  proved require tie != :miss
+  claim every d: Int {
+    result.outcome_at(d)
+      == if (old self).outcome_at(d) == :trade { tie } else { (old self).outcome_at(d) }
+  }
+
+  if tie == :left { @by_right = @by_right.difference(@by_left) }
+  if tie == :right { @by_left = @by_left.difference(@by_right) }
+  self
+}
+
 // A later strike only counts where its fighter hasn't already been struck.
 fn Exchange.followed_by(self, later: Exchange) -> Exchange {
   claim every d: Int {

@@ -13,6 +13,14 @@ test "both fighters can strike on one frame" {
   expect Exchange(punching(30), punching(50)).texts() == ("0-39", "0-59")
 }
 
+test "settling a tie changes only the distances from which both strike" {
+  both = join([Exchange(standing, punching(10)), Exchange(punching(50), punching(30))])
+  expect both.texts() == ("20-59", "0-39")
+  expect both.settled(:left).texts() == ("20-59", "0-19")
+  expect both.settled(:right).texts() == ("40-59", "0-39")
+  expect both.settled(:trade) == both
+}
+
 test "a strike only counts where no earlier frame had a contact" {
   near = Exchange(punching(10), standing)
   middle = Exchange(standing, punching(30))

@@ -5,6 +5,7 @@ import ./contact { Outcome, frame_outcome, left_strikes, right_strikes }
 import ./distances { Distance, Distances, endless }
 import ./exchanges { Exchange, first_contact }
 import ./moves { Move, Pose }
+import ./priorities { prevails, tiebreak }
 
 // How many frames after the left move the right one starts. No move is longer than this range.
 pub type Delay = Int where -(1 << 56) <= it <= 1 << 56
@@ -21,9 +22,17 @@ pub fn Outcomes.of(self, outcome: Outcome) -> read Distances {
   }
 }
 
+// What a contact comes to, once the priorities have had their say.
+pub spec fn ruling(left: Move, right: Move, delay: Int, contact: Outcome) -> Outcome {
+  if contact != :trade { return contact }
+  if prevails(left, right, delay) { return :left }
+  if prevails(right, left, -delay) { :right } else { :trade }
+}
+
 // What one frame alone gives.
 pub spec fn outcome_on(left: Move, right: Move, delay: Int, distance: Int, frame: Int) -> Outcome {
-  frame_outcome(left.pose_on(frame), right.pose_on(frame - delay), distance)
+  contact = frame_outcome(left.pose_on(frame), right.pose_on(frame - delay), distance)
+  ruling(left, right, delay, contact)
 }
 
 // The rule of the game: the earliest contact decides, and with no contact at all it's a miss.
@@ -73,7 +82,7 @@ fn play(left: Move, right: Move, delay: Delay) -> Exchange {
       if first_contact(played, d) == :miss {
         is_clear_before(left, right, delay, d, frame)
       } else {
-        gives(left, right, delay, d, first_contact(played, d))
+        gives(left, right, delay, d, ruling(left, right, delay, first_contact(played, d)))
       }
     }
 
@@ -83,7 +92,7 @@ fn play(left: Move, right: Move, delay: Delay) -> Exchange {
     played.push(Exchange(left_pose, right_pose))
   }
 
-  exchanges.join(played)
+  exchanges.join(played).settled(tiebreak(left, right, delay))
 }
 
 // Its time depends on the number of frames and boxes, and not on how large the distances are.
@@ -245,7 +254,7 @@ pub proof fn invulnerable_is_never_struck(
 
 // The two moves differ in nothing but their stuns and pushes.
 pub spec fn is_same_but_for_guarding(a: Move, b: Move) -> Bool {
-  every frame: Int {
+  a.priority == b.priority and every frame: Int {
     Pose { ..a.pose_on(frame), stun: 0, push: 0 } == Pose { ..b.pose_on(frame), stun: 0, push: 0 }
   }
 }

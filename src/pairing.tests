@@ -23,6 +23,33 @@ test "an invulnerable frame turns a trade into a win" {
     == "left 0-29 | right - | trade - | miss 30+"
 }
 
+test "priority wins a trade, but is no help to a strike that's a frame late or falls short" {
+  jab = punch("jab", 2, 30, priority: 100)
+  kick = punch("kick", 5, 60, priority: 0)
+  expect outcomes(jab, kick, -3).summary() == "left 0-39 | right 40-69 | trade - | miss 70+"
+  expect outcomes(jab, kick, -4).summary() == "left - | right 0-69 | trade - | miss 70+"
+}
+
+test "a move still trades with itself if both start on the same frame" {
+  jab = punch("jab", 2, 30, priority: 5)
+  expect outcomes(jab, jab, 0).summary() == "left - | right - | trade 0-39 | miss 40+"
+}
+
+test "priorities only turn trades into wins" (left: TinyMove, right: TinyMove, delay: TinyDelay) {
+  found = outcomes(left.move(), right.move(), delay)
+  plain = outcomes(
+    TinyMove { ..left, priority: none }.move(),
+    TinyMove { ..right, priority: none }.move(),
+    delay,
+  )
+
+  expect found.left.difference(plain.trade) == plain.left
+  expect found.right.difference(plain.trade) == plain.right
+  expect found.trade.difference(plain.trade).is_empty()
+  expect found.miss == plain.miss
+  if left.priority is none or right.priority is none { expect found == plain }
+}
+
 test "a billion pixels take no longer than ten" {
   expect outcomes(punch("beam", 0, 1_000_000_000), punch("jab", 0, 30), 0).summary()
     == "left 40-1000000009 | right - | trade 0-39 | miss 1000000010+"

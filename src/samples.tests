@@ -1,13 +1,13 @@
 // Moves for the tests, and a slow model that's written from the rules and shares no code with them.
-import ./moves { Frame, Move, Rect }
+import ./moves { Frame, Move, Priority, Rect }
 
 pub const body = Rect { x: -10, y: 0, w: 20, h: 80 }
 
 // A move that waits for `startup` frames, and then strikes for one, out to `length` from its start.
-pub fn punch(name: Str, startup: Size, length: moves.Length) -> Move {
+pub fn punch(name: Str, startup: Size, length: moves.Length, priority: Priority? = none) -> Move {
   var frames = List.filled(startup, Frame { hurt: [body] })
   frames.push(Frame { hit: [Rect { x: 0, y: 50, w: length, h: 10 }], hurt: [body] })
-  Move(name, [body], frames)
+  Move(name, [body], frames, priority)
 }
 
 // Everything here is small, so that boxes often meet and contacts often tie.
@@ -48,7 +48,7 @@ pub fn TinyMove.move(self) -> Move {
     push: frame.push,
   })
 
-  Move("tiny", rects((@stance, none)), frames, @priority.map(it => moves.Priority(it)))
+  Move("tiny", rects((@stance, none)), frames, @priority.map(it => Priority(it)))
 }
 
 // The pixels of the stage that strike, and those that can be struck.
@@ -80,6 +80,15 @@ fn TinyMove.pixels(self, frame: Int, start: Int, faces_right: Bool) -> Pixels {
   }
 }
 
+// Names the outcome where both strike at once. The left move starts on frame 0, and the right one
+// on frame `delay`.
+fn both_land(left: TinyMove, right: TinyMove, delay: Int) -> Str {
+  a = left.priority else return "trade"
+  b = right.priority else return "trade"
+  ranked = [(-Int(a), 0, "left"), (-Int(b), delay, "right")].sorted()
+  if a == b and delay == 0 { "trade" } else { ranked[0].2 }
+}
+
 // Plays two moves pixel by pixel, and names the outcome.
 pub fn model(left: TinyMove, right: TinyMove, delay: Int, distance: Int) -> Str {
   for frame in -delay.abs()..delay.abs() + 6 {
@@ -87,7 +96,7 @@ pub fn model(left: TinyMove, right: TinyMove, delay: Int, distance: Int) -> Str 
     b = right.pixels(frame - delay, distance, faces_right: false)
     left_lands = a.hit.any(pixel => b.hurt.has(pixel))
     right_lands = b.hit.any(pixel => a.hurt.has(pixel))
-    if left_lands and right_lands { return "trade" }
+    if left_lands and right_lands { return both_land(left, right, delay) }
     if left_lands { return "left" }
     if right_lands { return "right" }
   }
