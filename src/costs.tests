@@ -24,6 +24,28 @@ test "each distance has the cost that playing it pixel by pixel gives" (
   }
 }
 
+test "priorities change no advantage, and take away no reply that punishes" (
+  move: TinyMove,
+  reply: TinyMove,
+  reaction: Level,
+) {
+  stance = reply.move().before.hurt
+  found = rows(move.move(), Fighter { stance, moves: [reply.move()] }, reaction)
+  plain = rows(
+    TinyMove { ..move, priority: none }.move(),
+    Fighter { stance, moves: [TinyMove { ..reply, priority: none }.move()] },
+    reaction,
+  )
+
+  for distance in 0..=out_of_reach {
+    (with_them, without) = (piece_at(found, distance).cost, piece_at(plain, distance).cost)
+    expect with_them.advantage == without.advantage
+    expect with_them.punished_by[0] or not without.punished_by[0]
+  }
+
+  if move.priority is none or reply.priority is none { expect found == plain }
+}
+
 const dot = Rect { x: 0, y: 0, w: 1, h: 1 }
 
 // A strike that lands on a `dot` at `count` distances starting with `from`, and then a pause.

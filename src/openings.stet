@@ -7,7 +7,8 @@ import ./distances { Distances, endless }
 import ./exchanges { Exchange, first_contact }
 import ./guards { end_of_strike, strike_end }
 import ./moves { Move, Pose }
-import ./pairing { gives, is_clear_before }
+import ./pairing { gives, is_clear_before, ruling }
+import ./priorities { prevails, tiebreak }
 
 pub spec fn is_struck(move: Move, reply: Move, start: Int, distance: Int, frame: Int) -> Bool {
   left_strikes(move.pose_on(frame), reply.pose_on(frame - start), distance)
@@ -17,7 +18,13 @@ pub spec fn lands(move: Move, reply: Move, start: Int, distance: Int, frame: Int
   right_strikes(move.pose_on(frame), reply.pose_on(frame - start), distance)
 }
 
-// The reply lands before the move is over, and isn't struck on that frame or an earlier one.
+// The reply is struck on this frame, and doesn't go through that strike by its priority.
+pub spec fn is_stopped(move: Move, reply: Move, start: Int, distance: Int, frame: Int) -> Bool {
+  is_struck(move, reply, start, distance, frame)
+    and not (lands(move, reply, start, distance, frame) and prevails(reply, move, -start))
+}
+
+// The reply lands before the move is over, and isn't stopped on that frame or an earlier one.
 pub spec fn wins(move: Move, reply: Move, live: Int, start: Int, distance: Int) -> Bool {
   wins_before(move, reply, live, start, distance, move.poses.size)
 }
@@ -32,7 +39,7 @@ pub spec fn wins_before(
 ) -> Bool {
   any hit in start..end {
     lands(move, reply, start, distance, hit)
-      and every frame in live..hit + 1 { not is_struck(move, reply, start, distance, frame) }
+      and every frame in live..hit + 1 { not is_stopped(move, reply, start, distance, frame) }
   }
 }
 
@@ -55,13 +62,14 @@ fn play(move: Move, reply: Move, live: Size, start: Size) -> Distances {
   var played = List<Exchange>()
   for frame in start..min(move.poses.size, start + reply.poses.size) {
     invariant every d in 0..endless {
-      (first_contact(played, d) == :right) == wins_before(move, reply, live, start, d, frame)
+      (ruling(move, reply, start, first_contact(played, d)) == :right)
+        == wins_before(move, reply, live, start, d, frame)
     }
 
     invariant every d in 0..endless {
-      if first_contact(played, d) != :right {
+      if ruling(move, reply, start, first_contact(played, d)) != :right {
         (first_contact(played, d) != :miss)
-          == any earlier in live..frame { is_struck(move, reply, start, d, earlier) }
+          == any earlier in live..frame { is_stopped(move, reply, start, d, earlier) }
       }
     }
 
@@ -74,7 +82,7 @@ fn play(move: Move, reply: Move, live: Size, start: Size) -> Distances {
     }
   }
 
-  first = exchanges.join(played)
+  first = exchanges.join(played).settled(tiebreak(move, reply, start))
   first.by_right.difference(first.by_left)
 }
 

@@ -1,4 +1,4 @@
-import ./moves { Frame, Rect }
+import ./moves { Frame, Priority, Rect }
 import ./samples { body, punch }
 
 const idle = Frame { hurt: [body] }
@@ -20,6 +20,26 @@ test "a reply may wait for the attacker to be vulnerable" {
 
 test "a trade isn't a win, but a strike that was guarded can't trade" {
   expect jab_openings([striking, striking], 0) == (["20-39", "20-39", "-"], ["0-39", "0-39", "-"])
+}
+
+// The same, for a jab with this priority against a move whose priority is 5.
+fn ranked_openings(
+  frames: [Frame],
+  startup: Size,
+  priority: Priority?,
+) -> (List<Text>, List<Text>) {
+  found = Openings(Move("move", [body], frames, 5), punch("jab", startup, 30, priority))
+  (found.unguarded.map(set => set.text()), found.guarded.map(set => set.text()))
+}
+
+test "a reply with the higher priority goes through a strike, unless it's a frame late" {
+  expect ranked_openings([striking, striking], 0, 6).0 == ["0-39", "0-39", "-"]
+  expect ranked_openings([striking, striking], 1, 6).0 == ["20-39", "-", "-"]
+}
+
+test "any other reply wins where it would with no priorities, even through a guarded strike" {
+  priority: Priority? = each(none, some(4), some(5))
+  expect ranked_openings([striking, striking], 0, priority) == jab_openings([striking, striking], 0)
 }
 
 test "the strike after the guarded one still hits the reply" {

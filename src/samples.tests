@@ -138,8 +138,10 @@ pub fn model_punishes(move: TinyMove, reply: TinyMove, reaction: Int, distance: 
     for frame in free..move.frames.size {
       a = move.pixels(frame, 0, faces_right: true)
       b = reply.pixels(frame - start, guarded.distance, faces_right: false)
-      if not guarded.harmless.has(frame) and a.hit.any(pixel => b.hurt.has(pixel)) { break }
-      if b.hit.any(pixel => a.hurt.has(pixel)) { return true }
+      is_struck = not guarded.harmless.has(frame) and a.hit.any(pixel => b.hurt.has(pixel))
+      lands = b.hit.any(pixel => a.hurt.has(pixel))
+      if lands and (not is_struck or both_land(move, reply, start) == "right") { return true }
+      if is_struck { break }
     }
   }
 
