@@ -619,3 +619,182 @@ test "reach ignores the largest stun and push" with scenarios {
       """,
   }
 }
+
+// A fighter with these moves, each of which is a name, its priority as it's written, and its
+// entries.
+fn ranked_fighter(moves: [(Str, Str?, Str)]) -> Text {
+  written = moves.map(((name, priority, entries)) => {
+    key = priority.map(it => "\"priority\": {it}, ") else ""
+    "\{\"name\": \"{name}\", {key}\"frames\": [{entries}]}"
+  })
+
+  `{"stance": [{"x": -5, "y": 0, "w": 10, "h": 10}], "moves": [` + written.join(", ") + "]}"
+}
+
+const quick = `{}, {"hit": [{"x": 0, "y": 0, "w": 10, "h": 5}]}, {"repeat": 2}`
+const slow = `{"repeat": 3}, {"hit": [{"x": 0, "y": 0, "w": 20, "h": 5}]}, {"repeat": 2}`
+
+// The same reply with each of the priorities around 2, and with none.
+fn ranked_replies(entries: Str) -> Text {
+  ranked_fighter([
+    ("light", "1", entries),
+    ("even", "2", entries),
+    ("heavy", "3", entries),
+    ("plain", none, entries),
+  ])
+}
+
+test "a chart shows the higher priority winning where there was a trade" with scenarios {
+  fighter = ranked_fighter([("jab", "0", quick), ("kick", "1", slow)])
+  done = run_on_files("chart f.json jab kick", [("f.json", fighter)])
+  expect done == CommandResult {
+    stdout: """
+      jab (left) against kick (right)
+      The delay is how many frames later the right one starts. Distances are in pixels.
+
+      delay       0         10        20
+      -2 or less  RRRRRRRRRRRRRRRRRRRRRRRRR.....
+      -1 or more  LLLLLLLLLLLLLLLRRRRRRRRRR.....
+      L left wins  R right wins  = trade  . miss
+
+      delay       left wins  trade  right wins  miss
+      -2 or less  -          -      0-24        25+
+      -1 or more  0-14       -      15-24       25+
+
+      """,
+  }
+}
+
+test "priorities are compared across files" with scenarios {
+  fighter = ranked_fighter([("jab", "100", quick)])
+  opponent = ranked_fighter([("kick", "99", slow)])
+  done = run_on_files("chart f.json --against g.json", [("f.json", fighter), ("g.json", opponent)])
+  expect done == CommandResult {
+    stdout: """
+      jab (left) against kick (right)
+      The delay is how many frames later the right one starts. Distances are in pixels.
+
+      delay       0         10        20
+      -3 or less  RRRRRRRRRRRRRRRRRRRRRRRRR.....
+      -2 or more  LLLLLLLLLLLLLLLRRRRRRRRRR.....
+      L left wins  R right wins  = trade  . miss
+
+      delay       left wins  trade  right wins  miss
+      -3 or less  -          -      0-24        25+
+      -2 or more  0-14       -      15-24       25+
+
+      """,
+  }
+}
+
+test "between equal priorities, the move that started first wins" with scenarios {
+  fighter = ranked_fighter([("jab", "5", quick), ("kick", "5", slow)])
+  done = run_on_files("chart f.json kick jab", [("f.json", fighter)])
+  expect done == CommandResult {
+    stdout: """
+      kick (left) against jab (right)
+      The delay is how many frames later the right one starts. Distances are in pixels.
+
+      delay      0         10        20
+      1 or less  RRRRRRRRRRRRRRRLLLLLLLLLL.....
+      2 or more  LLLLLLLLLLLLLLLLLLLLLLLLL.....
+      L left wins  R right wins  = trade  . miss
+
+      delay      left wins  trade  right wins  miss
+      1 or less  15-24      -      0-14        25+
+      2 or more  0-24       -      -           25+
+
+      """,
+  }
+}
+
+test "a move with no priority still trades with one that has one" with scenarios {
+  fighter = ranked_fighter([("jab", none, quick), ("kick", "9", slow)])
+  done = run_on_files("chart f.json jab kick", [("f.json", fighter)])
+  expect done == CommandResult {
+    stdout: """
+      jab (left) against kick (right)
+      The delay is how many frames later the right one starts. Distances are in pixels.
+
+      delay       0         10        20
+      -3 or less  RRRRRRRRRRRRRRRRRRRRRRRRR.....
+      -2          ===============RRRRRRRRRR.....
+      -1 or more  LLLLLLLLLLLLLLLRRRRRRRRRR.....
+      L left wins  R right wins  = trade  . miss
+
+      delay       left wins  trade  right wins  miss
+      -3 or less  -          -      0-24        25+
+      -2          -          0-14   15-24       25+
+      -1 or more  0-14       -      15-24       25+
+
+      """,
+  }
+}
+
+test "a win by priority is an answer" with scenarios {
+  fighter = ranked_fighter([("kick", "2", slow), ("knee", "7", slow)])
+  opponent = ranked_replies(quick)
+  done = run_on_files("answers f.json --against g.json --reaction 2", [
+    ("f.json", fighter),
+    ("g.json", opponent),
+  ])
+  expect done == CommandResult {
+    stdout: """
+      An answer starts with a delay of 2 or more, and wins inside the move's reach.
+
+      kick: reaches 0-24; unanswered at 15-24
+        answer  can win at  latest delay
+        heavy   0-14        2 (at 0-14)
+
+      knee: reaches 0-24; NO ANSWER
+
+      Moves with no answer: knee
+
+      """,
+  }
+}
+
+test "a win by priority punishes" with scenarios {
+  swing = `{"repeat": 2}, {"hit": [{"x": 0, "y": 0, "w": 10, "h": 5}], "stun": 1}`
+  fighter = ranked_fighter([("swing", "2", swing)])
+  opponent = ranked_replies(
+    `{}, {"hit": [{"x": 0, "y": 0, "w": 25, "h": 5}], `
+      + `"hurt": [{"x": -5, "y": 0, "w": 10, "h": 10}, {"x": 0, "y": 0, "w": 12, "h": 5}]}`
+  )
+
+  done = run_on_files("punish f.json --against g.json --reaction 1", [
+    ("f.json", fighter),
+    ("g.json", opponent),
+  ])
+  expect done == CommandResult {
+    stdout: """
+      Advantage is how many frames sooner the attacker is free.
+
+      swing
+        distance  advantage  punished by
+        0-14      +1         -
+        15-21     miss       heavy
+        22-29     miss       light, even, heavy, plain
+        30+       miss       -
+
+      Safe on guard: swing
+
+      """,
+  }
+}
+
+test "a priority that's too high or null is a mistake in the file" with scenarios {
+  (command, priority) = each(("reach", "101"), ("chart", "null"))
+  done = run_on_files("{command} f.json", [("f.json", ranked_fighter([("jab", priority, quick)]))])
+  expect (done.exit_code, done.stdout) == (1, "")
+  expect done.stderr.contains("priority")
+}
+
+test "a chart keeps the trade between equal priorities that start together" with scenarios {
+  done = run_on_files("chart f.json", [("f.json", ranked_fighter([("jab", "5", quick)]))])
+  expect cells(done.stdout).last_items(3) == [
+    ["-1 or less", "-", "-", "0-14", "15+"],
+    ["0", "-", "0-14", "-", "15+"],
+    ["1 or more", "0-14", "-", "-", "15+"],
+  ]
+}
