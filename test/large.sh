@@ -45,3 +45,13 @@ grep -q '^0 .* 2000000000001-2001999999999 ' out
 "$PROGRAM" punish far.json > out
 has_line '  1000000000001-1001999999999  +1000      -'
 has_line 'Safe on guard: warp'
+
+# The roster again, and each move is stronger than the one before. Only a move that meets itself
+# still trades.
+sed 's/"name": "m\([0-9]*\)"/&, "priority": \1/' roster.json > ranked.json
+"$PROGRAM" chart ranked.json > out
+[ "$(grep -c '^[-0-9].*=' out)" = 100 ]
+"$PROGRAM" answers ranked.json > out
+has_line 'Moves with no answer: m1'
+"$PROGRAM" punish ranked.json > out
+[ "$(grep -c 'punished by$' out)" = 100 ]
