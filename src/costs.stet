@@ -9,6 +9,7 @@ import ./fighters { Fighter }
 import ./guards { Guard, end_of_strike, is_clear_from, last_guard, strike_end }
 import ./moves { Move, standing }
 import ./openings { Openings, can_win, wins }
+import ./priorities { is_same_but_for_priority }
 import ./reach { hits }
 
 pub data Cost {
@@ -31,6 +32,27 @@ pub spec fn punishes(move: Move, reply: Move, reaction: Int, distance: Int) -> B
     }
   } else {
     any start in reaction..move.poses.size { wins(move, reply, 0, start, distance) }
+  }
+}
+
+// A reply that punishes while either move lacks a priority still does under any priorities.
+pub proof fn priorities_take_no_punish_away(
+  move: Move,
+  reply: Move,
+  new_move: Move,
+  new_reply: Move,
+  reaction: Int,
+  distance: Int,
+) {
+  require move.priority is none or reply.priority is none
+  require is_same_but_for_priority(move, new_move), is_same_but_for_priority(reply, new_reply)
+  require punishes(move, reply, reaction, distance)
+  claim punishes(new_move, new_reply, reaction, distance)
+
+  guards.priority_changes_no_guard(move, new_move, reply.before, 0, distance)
+  prove every frame: Int { end_of_strike(move, frame) == end_of_strike(new_move, frame) }
+  prove every live: Int, start: Int, d: Int {
+    if wins(move, reply, live, start, d) { wins(new_move, new_reply, live, start, d) }
   }
 }
 

@@ -5,6 +5,7 @@
 import ./contact { left_strikes, strikes }
 import ./distances { Distances, endless }
 import ./moves { Move, Pose }
+import ./priorities { is_same_but_for_priority }
 import ./reach { hits }
 
 // A strike is an unbroken run of frames that have striking boxes. This is the first frame, from
@@ -51,6 +52,23 @@ pub proof fn guarded_just_in_reach(move: Move, target: Pose, distance: Int) {
   claim (last_guard(move, target, 0, distance) is not none) == hits(move, target, distance)
 
   none_means_clear(move, target, 0, distance)
+}
+
+// A move's reach and its advantage both follow from its last guard.
+pub proof fn priority_changes_no_guard(a: Move, b: Move, target: Pose, frame: Int, distance: Int) {
+  require is_same_but_for_priority(a, b)
+  claim last_guard(a, target, frame, distance) == last_guard(b, target, frame, distance)
+  decreases a.poses.size - frame
+
+  if frame < a.poses.size {
+    pose = a.pose_on(frame)
+    if left_strikes(pose, target, distance) {
+      prove end_of_strike(a, frame) == end_of_strike(b, frame)
+      priority_changes_no_guard(a, b, target, end_of_strike(a, frame), distance + pose.push)
+    } else {
+      priority_changes_no_guard(a, b, target, frame + 1, distance)
+    }
+  }
 }
 
 // No strike lands at this distance, from this frame on.

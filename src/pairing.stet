@@ -5,7 +5,7 @@ import ./contact { Outcome, frame_outcome, left_strikes, right_strikes }
 import ./distances { Distance, Distances, endless }
 import ./exchanges { Exchange, first_contact }
 import ./moves { Move, Pose }
-import ./priorities { prevails, tiebreak }
+import ./priorities { is_same_but_for_priority, prevails, tiebreak }
 
 // How many frames after the left move the right one starts. No move is longer than this range.
 pub type Delay = Int where -(1 << 56) <= it <= 1 << 56
@@ -277,5 +277,56 @@ pub proof fn stuns_and_pushes_change_no_outcome(
     }
 
     distances.same_members_are_equal(found.of(outcome), changed.of(outcome))
+  }
+}
+
+// Unless both moves have a priority, it's a trade just when both strike on the earliest frame that
+// has a contact.
+pub proof fn no_priority_still_trades(left: Move, right: Move, delay: Delay, distance: Distance) {
+  require distance < endless, left.priority is none or right.priority is none
+  claim outcomes(left, right, delay).trade.has(distance) == any frame: Int {
+    is_clear_before(left, right, delay, distance, frame)
+      and left_strikes(left.pose_on(frame), right.pose_on(frame - delay), distance)
+      and right_strikes(left.pose_on(frame), right.pose_on(frame - delay), distance)
+  }
+}
+
+// Compares a pairing that lacks a priority with the same one under any priorities.
+pub proof fn priorities_only_turn_trades_into_wins(
+  left: Move,
+  right: Move,
+  new_left: Move,
+  new_right: Move,
+  delay: Delay,
+  distance: Distance,
+) {
+  require distance < endless, left.priority is none or right.priority is none
+  require is_same_but_for_priority(left, new_left), is_same_but_for_priority(right, new_right)
+
+  spec found = outcomes(left, right, delay)
+  spec changed = outcomes(new_left, new_right, delay)
+  claim every outcome: Outcome {
+    if not found.trade.has(distance) {
+      changed.of(outcome).has(distance) == found.of(outcome).has(distance)
+    }
+  }
+
+  claim if found.trade.has(distance) {
+    changed.left.has(distance) == prevails(new_left, new_right, delay)
+      and changed.right.has(distance) == prevails(new_right, new_left, -delay)
+      and not changed.miss.has(distance)
+  }
+
+  prove every frame: Int {
+    outcome_on(new_left, new_right, delay, distance, frame)
+      == ruling(new_left, new_right, delay, outcome_on(left, right, delay, distance, frame))
+  }
+}
+
+// Moves that both have a priority only trade if those are equal, and neither started first.
+pub proof fn priorities_leave_one_trade(left: Move, right: Move, delay: Delay, distance: Distance) {
+  require distance < endless, left.priority is not none, right.priority is not none
+  claim if outcomes(left, right, delay).trade.has(distance) {
+    left.priority == right.priority and delay == 0
   }
 }

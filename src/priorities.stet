@@ -24,3 +24,8 @@ pub fn tiebreak(left: Move, right: Move, delay: Int) -> Outcome {
   // If neither started first, a win for one side wouldn't survive swapping the fighters.
   if delay > 0 { :left } else if delay < 0 { :right } else { :trade }
 }
+
+// The two moves differ in nothing but their priorities.
+pub spec fn is_same_but_for_priority(a: Move, b: Move) -> Bool {
+  a.before == b.before and a.poses == b.poses and a.after == b.after
+}
