@@ -84,7 +84,7 @@ somewhere, and punished nowhere that it's guarded.
 {
   "stance": [{"x": -15, "y": 0, "w": 30, "h": 90}],
   "moves": [
-    {"name": "dash-punch", "frames": [
+    {"name": "dash-punch", "priority": 2, "frames": [
       {"repeat": 3, "forward": 8, "invulnerable": true},
       {"repeat": 2, "hit": [{"x": 0, "y": 66, "w": 55, "h": 10}], "stun": 8, "push": 10},
       {"repeat": 6}
@@ -108,6 +108,13 @@ struck before and after a move. Everything in a frame is optional:
 
 Only an entry with a striking box may have `stun` or `push`.
 
+A move may have a `priority` beside its `name`, a whole number from 0 to 100. Where two moves that
+both have one would trade, the higher wins, even across files. Between equals, the one that started
+first wins, and if they start on the same frame they still trade. A move with no priority trades
+with any other, so leaving it out isn't the same as 0. A win by priority counts like any other, in
+a chart, `answers` and `punish`. It's no help to a strike that lands a frame late, or against a
+guard.
+
 Pixels are whole numbers, up to a billion either way. A frame's movement comes before its boxes are
 compared. A strike lands if it shares a pixel with a box that can be struck, so edges that only touch
 miss. NOTES.md has the other rules.
@@ -116,14 +123,19 @@ miss. NOTES.md has the other rules.
 These hold for all files and distances, and for all delays up to 2^56 frames either way:
 
 - **Frames.** Once its JSON is decoded, a file is accepted just when no two moves share a name. Each
-  move then has just the frames that its entries describe: each entry `repeat` times, moving every
-  time, with its stun and push. A frame has the stance's boxes if `hurt` is left out, and nothing to
-  be struck if `hurt` is `[]` or the frame is `invulnerable`.
+  move then has its priority, if any, and just the frames that its entries describe: each entry
+  `repeat` times, moving every time, with its stun and push. A frame has the stance's boxes if
+  `hurt` is left out, and nothing to be struck if `hurt` is `[]` or the frame is `invulnerable`.
 - **Names.** Differing names of ASCII letters and digits are different moves, in a file and on the
   command line, and are listed without quotes.
 - **Outcomes.** Every distance has exactly one outcome for a pairing and timing. It's that of the
-  earliest frame on which a strike lands, a trade if both land then, and a miss if none ever does. A
-  strike lands just when it shares a pixel with a box that can be struck.
+  earliest frame on which a strike lands, and a miss if none ever does. If both land then, it's a
+  trade unless the priorities give a winner. A strike lands just when it shares a pixel with a box
+  that can be struck.
+- **Priorities** only turn a trade into a win, for the higher one, or between equals for the move
+  that started first. Every other win and every miss stays. If either move has none, every trade
+  stays too, and if both have one, only equals that start on the same frame can trade. Priorities
+  change no reach or advantage, and a reply that punishes without them still does with them.
 - **Sides.** Swapping the fighters and mirroring the stage swaps the winner, and changes no
   interval.
 - **Invulnerability.** Neither fighter can be struck on an invulnerable frame.
@@ -151,11 +163,12 @@ These hold for all files and distances, and for all delays up to 2^56 frames eit
 They start from the decoded JSON and the parsed options. Apart from the closing lists, they end at
 the rows, intervals, answers and costs, before those are turned into text. So these are only tested:
 
-- Decoding a file: its keys, ranges and names, which entries may have a stun or a push, and the
-  defaults other than those of `hurt`, `stun` and `push`.
+- Decoding a file: its keys, ranges and names, which entries may have a stun or a push, that a null
+  priority is refused, and the defaults other than those of `hurt`, `stun` and `push`.
 - Parsing the command line, the error messages and the exit codes.
 - Which other names look the same, and which need quotes in a list, as a move named `1, 2` does.
 - That stuns and pushes change no byte of what `chart`, `reach` and `answers` print.
+- That files with no priorities print the same bytes as before there were any.
 - Writing intervals, tables and each move's heading, printing a chart for each pairing, and drawing
   it. Of the drawing, it's only proved that the scale reaches the distance that it's asked to.
 
