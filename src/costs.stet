@@ -48,12 +48,6 @@ pub proof fn priorities_take_no_punish_away(
   require is_same_but_for_priority(move, new_move), is_same_but_for_priority(reply, new_reply)
   require punishes(move, reply, reaction, distance)
   claim punishes(new_move, new_reply, reaction, distance)
-
-  guards.priority_changes_no_guard(move, new_move, reply.before, 0, distance)
-  prove every frame: Int { end_of_strike(move, frame) == end_of_strike(new_move, frame) }
-  prove every live: Int, start: Int, d: Int {
-    if wins(move, reply, live, start, d) { wins(new_move, new_reply, live, start, d) }
-  }
 }
 
 pub spec fn Cost.has_advantage_of(self, move: Move, guard: Guard?) -> Bool {

@@ -63,7 +63,6 @@ pub proof fn priority_changes_no_guard(a: Move, b: Move, target: Pose, frame: In
   if frame < a.poses.size {
     pose = a.pose_on(frame)
     if left_strikes(pose, target, distance) {
-      prove end_of_strike(a, frame) == end_of_strike(b, frame)
       priority_changes_no_guard(a, b, target, end_of_strike(a, frame), distance + pose.push)
     } else {
       priority_changes_no_guard(a, b, target, frame + 1, distance)
