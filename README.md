@@ -132,10 +132,10 @@ These hold for all files and distances, and for all delays up to 2^56 frames eit
   earliest frame on which a strike lands, and a miss if none ever does. If both land then, it's a
   trade unless the priorities give a winner. A strike lands just when it shares a pixel with a box
   that can be struck.
-- **Priorities** only turn a trade into a win, for the higher one, or between equals for the move
-  that started first. Every other win and every miss stays. If either move has none, every trade
-  stays too, and if both have one, only equals that start on the same frame can trade. Priorities
-  change no reach or advantage, and a reply that punishes without them still does with them.
+- **Priorities** only turn a trade into a win. Every other win and every miss stays. The higher
+  priority wins, or between equals the move that started first. The trade stays if either move has
+  no priority, or if equals start on the same frame. Priorities change no reach or advantage, and a
+  reply that punishes without them still does with them.
 - **Sides.** Swapping the fighters and mirroring the stage swaps the winner, and changes no
   interval.
 - **Invulnerability.** Neither fighter can be struck on an invulnerable frame.
@@ -143,13 +143,16 @@ These hold for all files and distances, and for all delays up to 2^56 frames eit
   it. The rows are in order, none is empty, and one only ends where an outcome changes.
 - **Reach.** A reach is just the distances that hit a standing opponent, and its gaps are just the
   misses that have a hit on both sides.
-- **Answers.** Every reply that works is offered, once and in the file's order, and no other is.
-  Inside the move's reach, each can win just where it says, and its latest delay is the last that
-  works. A distance in the reach is called unanswered just when no reply wins there.
+- **Answers.** A reply is offered just when it can win outright inside the move's reach, starting
+  with a delay of `--reaction` or more. Each is offered once, in the file's order, with just the
+  distances at which it can do that, and the latest delay that works. The rest of the reach is
+  called unanswered.
 - **Costs.** Every starting distance is in exactly one of a move's `punish` rows. They run from 0
   upward, and a new one begins just where the advantage or the replies change. A row has the
-  advantage of the last guarded strike, and a reply is in it just when it punishes there. No reply
-  punishes at an advantage of 0 or more, and nothing hits an opponent who's free and stands still.
+  advantage of the last guarded strike, and no later strike hits an opponent who then stands still.
+- **Punishing.** A reply is in a row just when it punishes there, and none does at an advantage of 0
+  or more. A reply between two guarded strikes doesn't count, and nobody turns around. So a move can
+  be "safe on guard" though it has a long pause, or ends behind the opponent.
 - **Guarding.** A move is guarded at just the distances in its reach.
 - **Stuns and pushes** change no outcome of a pairing, at any distance or timing.
 - **Closing lists.** The last line that `reach` prints names just the moves with a gap. That of
@@ -163,14 +166,15 @@ These hold for all files and distances, and for all delays up to 2^56 frames eit
 They start from the decoded JSON and the parsed options. Apart from the closing lists, they end at
 the rows, intervals, answers and costs, before those are turned into text. So these are only tested:
 
-- Decoding a file: its keys, ranges and names, which entries may have a stun or a push, that a null
-  priority is refused, and the defaults other than those of `hurt`, `stun` and `push`.
+- Decoding a file: its keys, ranges, names and defaults, which entries may have a stun or a push,
+  and that a null priority is refused.
 - Parsing the command line, the error messages and the exit codes.
 - Which other names look the same, and which need quotes in a list, as a move named `1, 2` does.
 - That stuns and pushes change no byte of what `chart`, `reach` and `answers` print.
 - That files with no priorities print the same bytes as before there were any.
-- Writing intervals, tables and each move's heading, printing a chart for each pairing, and drawing
-  it. Of the drawing, it's only proved that the scale reaches the distance that it's asked to.
+- Printing the results: that every pairing and move is shown, and that each heading and table has
+  the right names and numbers in the right places.
+- Drawing a chart. It's only proved that the scale reaches the distance that it's asked to.
 
 The tests run all four commands on small generated files, and compare every line with a model that
 plays the moves pixel by pixel. Scripts run a roster of 100 moves, a move of 3,000 frames and the
