@@ -41,3 +41,47 @@ HIT stands for `"hit": [{"x": 0, "y": 50, "w": 55, "h": 10}]`.
    roster took 3 s.
 7. **A key in the wrong place isn't named.** `priority` in a frame, or `stun` beside a move's `name`,
    is refused with a message such as "line 1: the name at column 63 isn't allowed here".
+
+## 2027-01-09, of 85ab22c: no bug found
+
+The code is that of the review above, so this one looked elsewhere.
+
+### What was tried
+- 150 random pairs of files, with moves of up to 84 frames and boxes of up to 700 million pixels.
+  A separate frame-by-frame model agreed with `chart` and `punish` at both ends of every interval,
+  about 72,000 points in all, and with the charts' scales and a sample of their columns.
+- The two promises that nothing else changed, against builds of the older commits. Without
+  priorities, those files gave the same bytes as f2b0484 in all four commands. With stuns and
+  pushes, `chart`, `reach` and `answers` gave what efb9ca0 gives without them.
+- About 50 odd files: nulls, nested lists, escaped and repeated keys, fractions, numbers past 64
+  bits and lists 100,000 deep. Each was read rightly or refused, just as f2b0484 does.
+- Repeated, misplaced and extra arguments, a file name that isn't UTF-8, a pipe that's silent for
+  70 s or pauses halfway, and names with joiners, direction marks and other scripts' punctuation.
+- Whether time depends on the distances. For 150 moves with 12 boxes that can be struck on every
+  frame, the slowest command took 7 s, and still did with every number 100,000 times larger. A move
+  of 60 strikes with uneven pushes took under a second at any scale. A bullet that leaves 999 gaps
+  took 7 s, and `reach` on 100,000 moves took 0.1 s.
+
+### For the owner to decide
+These add to the seven above, and use the same stance and HIT. None breaks README.md or NOTES.md.
+The ticket for `punish` let the rules behind 8, 10 and 11 stand, so those only show what they cost.
+
+8. **An answer may land long after the move is over.** Take a jab of `{"repeat": 3}, {HIT},
+   {"repeat": 6}`, against an opponent whose only move is `{"repeat": 5, "invulnerable": true},
+   {"repeat": 120}, {HIT}`. `answers` says that the jab is "answered at every distance", and leaves
+   it off the closing list. The reply dodges, and then lands nearly two seconds after the attacker
+   has recovered, since they stand still and never guard. `punish` calls the same jab safe.
+9. **"Latest delay" reads like a deadline, but starting sooner can lose.** `answers
+   examples/karate.json` says that the uppercut beats the lunge with a latest delay of "9 (at
+   105-110)". At those distances it loses with a delay of 0, 1 or 2. Only `chart` shows that.
+10. **A move that misses up close has no gap.** `reach examples/staff.json` gives the thrust a reach
+    of 44-156, and ends "There are no moves with a gap." The miss at 0-43 is never pointed out.
+11. **An empty stance makes a roster look sound.** Against a file with `"stance": []`, no move has a
+    reach, so `answers` ends "There are no moves with no answer." with exit code 0. Only each move's
+    own line says that it never hits.
+12. **A move named with another kind of dash reads as "not punished".** A reply named `-` is quoted
+    under "punished by", but one named U+2010 (hyphen) or U+2212 (minus) isn't. A move named U+2010
+    with the frames `{}, {HIT}, {"repeat": 9}`, facing itself, has the row `0-69  -9  ‐`. NOTES.md
+    quotes "a name that looks like `-`", but its rule on looks keeps such characters apart.
+13. **A syntax error is placed by byte, and not by line.** A trailing comma gives a message such as
+    "must be JSON, but has a syntax error at byte 76", which is hard to find in a long file.
