@@ -798,3 +798,92 @@ test "a chart keeps the trade between equal priorities that start together" with
     ["1 or more", "0-14", "-", "-", "15+"],
   ]
 }
+
+// A fighter with the example's stance and these moves, each of which is a name and its entries.
+fn broad_fighter(moves: [(Str, Text)]) -> Text {
+  written =
+    moves.map(((name, entries)) => "\{\"name\": {json.quote(name)}, \"frames\": [{entries}]}")
+  `{"stance": [{"x": -15, "y": 0, "w": 30, "h": 90}], "moves": [` + written.join(", ") + "]}"
+}
+
+const fist = `"hit": [{"x": 0, "y": 50, "w": 55, "h": 10}]`
+const jab = `{"repeat": 3}, {` + fist + `}, {"repeat": 6}`
+
+fn run_against(arguments: Str, moves: [(Str, Text)], replies: [(Str, Text)]) -> CommandResult {
+  files = [("f.json", broad_fighter(moves)), ("g.json", broad_fighter(replies))]
+  run_on_files("{arguments} --against g.json", files)
+}
+
+test "the opponent turns around to punish a move that ends behind them" with scenarios {
+  dash = `{` + fist + `, "stun": 5}, {"repeat": 4, "forward": 25}, {"repeat": 30}`
+  expect run_against("punish f.json", [("dash", dash)], [("jab", jab)]) == CommandResult {
+    stdout: """
+      Advantage is how many frames sooner the attacker is free.
+
+      dash
+        distance  advantage  punished by
+        0-30      -29        -
+        31-69     -29        jab
+        70-169    miss       jab
+        170+      miss       -
+
+      No move is safe on guard.
+
+      """,
+  }
+}
+
+test "the example lunge is punished where it passes the opponent" with scenarios {
+  with_tool(() => {
+    nearest = cells(run_command("punish karate.json lunge").stdout)[3]
+    expect nearest[1..] == ["-6", "jab, uppercut"]
+  })
+}
+
+// From 40 on, the push leaves the opponent level with the attacker or beyond, so they don't turn.
+test "turning can take a punish away, and level isn't past" with scenarios {
+  vault = `{`
+    + fist
+    + `, "stun": 1, "push": 10}, {"forward": 50, "invulnerable": true}, `
+    + `{"repeat": 8, "hurt": [{"x": -40, "y": 0, "w": 10, "h": 90}]}`
+  expect run_against("punish f.json", [("vault", vault)], [("jab", jab)]) == CommandResult {
+    stdout: """
+      Advantage is how many frames sooner the attacker is free.
+
+      vault
+        distance  advantage  punished by
+        0-9       -8         jab
+        10-39     -8         -
+        40-64     -8         jab
+        65-69     -8         -
+        70-74     miss       jab
+        75+       miss       -
+
+      No move is safe on guard.
+
+      """,
+  }
+}
+
+test "a reply keeps the facing that it starts with" with scenarios {
+  roll =
+    `{"repeat": 3, "invulnerable": true}, {"forward": 100, "invulnerable": true}, {"repeat": 6}`
+  medium = `{"repeat": 6}, {` + fist + `}, {"repeat": 6}`
+  heavy = `{"repeat": 7}, {` + fist + `}, {"repeat": 6}`
+  replies = [("medium", medium), ("heavy", heavy)]
+  expect run_against("punish f.json --reaction 1", [("roll", roll)], replies) == CommandResult {
+    stdout: """
+      Advantage is how many frames sooner the attacker is free.
+
+      roll
+        distance  advantage  punished by
+        0-30      miss       -
+        31-85     miss       medium
+        86-169    miss       medium, heavy
+        170+      miss       -
+
+      No move is safe on guard.
+
+      """,
+  }
+}
