@@ -1,7 +1,7 @@
 // Who strikes whom on a single frame.
 //
 // The left fighter starts at 0 and faces right. The right one starts at the distance and faces
-// left.
+// left. A pose that's turned faces the other way.
 import ./distances { Distance, Distances, Span, Stretch, endless }
 import ./moves { Pose, Rect }
 
@@ -14,13 +14,16 @@ pub spec data Placed { left: Int, right: Int, bottom: Int, top: Int }
 pub spec fn on_left(pose: Pose, box: Rect) -> Placed {
   x = pose.x + box.x
   y = pose.y + box.y
+  if pose.is_turned {
+    return Placed { left: -x - box.w, right: -x, bottom: y, top: y + box.h }
+  }
+
   Placed { left: x, right: x + box.w, bottom: y, top: y + box.h }
 }
 
 pub spec fn on_right(pose: Pose, box: Rect, distance: Int) -> Placed {
-  x = distance - pose.x - box.x
-  y = pose.y + box.y
-  Placed { left: x - box.w, right: x, bottom: y, top: y + box.h }
+  placed = on_left(pose, box)
+  Placed { ..placed, left: distance - placed.right, right: distance - placed.left }
 }
 
 // Boxes whose edges only touch share no pixel.
@@ -53,10 +56,11 @@ pub spec fn frame_outcome(left: Pose, right: Pose, distance: Int) -> Outcome {
 }
 
 // Says whether one of the pose's boxes covers a pixel, at `x` and `y` from where its fighter
-// started.
+// started. Turning around swaps the pixels 0 and -1, and so on outward.
 pub spec fn covers(pose: Pose, boxes: [Rect], x: Int, y: Int) -> Bool {
+  ahead = if pose.is_turned { -1 - x } else { x }
   any box in boxes {
-    0 <= x - pose.x - box.x < box.w and 0 <= y - pose.y - box.y < box.h
+    0 <= ahead - pose.x - box.x < box.w and 0 <= y - pose.y - box.y < box.h
   }
 }
 
@@ -85,6 +89,11 @@ pub proof fn strikes_are_mirrored(left: Pose, right: Pose, distance: Int) {
   claim right_strikes(left, right, distance) == left_strikes(right, left, distance)
 }
 
+// The edge of a box that's farthest back, along the way that its fighter faced at the start.
+fn back_edge(pose: Pose, box: Rect) -> Int {
+  if pose.is_turned { -(pose.x + box.x + box.w) } else { pose.x + box.x }
+}
+
 // Says whether the attacker strikes from this distance, and how far out that's sure to stay so.
 fn strike_from(attacker: Pose, defender: Pose, distance: Distance) -> Stretch {
   require distance < endless
@@ -98,7 +107,7 @@ fn strike_from(attacker: Pose, defender: Pose, distance: Distance) -> Stretch {
       if rise >= hurt.h or -rise >= hit.h { continue }
 
       // The boxes have passed each other at `behind`, and only touch at `apart`.
-      behind = attacker.x + hit.x + defender.x + hurt.x
+      behind = back_edge(attacker, hit) + back_edge(defender, hurt)
       apart = behind + hit.w + hurt.w
       if distance <= behind {
         until = min(until, behind + 1)

@@ -21,3 +21,17 @@ test "either fighter's step forward closes the distance" {
 test "boxes that strike don't clash with each other" {
   expect strikes(punching, punching).text() == "11-59"
 }
+
+test "a turned fighter's boxes and movement are mirrored about where they started" {
+  passed = Pose { ..standing, x: 100 }
+  expect strikes(Pose { ..punching, x: 7, is_turned: true }, passed).text() == "34-82"
+  expect strikes(Pose { ..punching, x: 100 }, Pose { ..standing, x: 7, is_turned: true }).text()
+    == "104-152"
+}
+
+test "the farthest box can be turned, though its mirror image is beyond the range of a file" {
+  far = Rect { x: 1_000_000_000, y: 0, w: 1_000_000_000, h: 1 }
+  passed = Pose { ..standing, x: 3_000_000_000 }
+  expect strikes(Pose { ..standing, hit: [far], is_turned: true }, passed).text()
+    == "999999991-2000000009"
+}

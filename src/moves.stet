@@ -40,6 +40,7 @@ pub data Pose {
   hurt: List<Rect>,
   stun: Stun = 0,
   push: Push = 0,
+  is_turned: Bool = false,  // `x` and the boxes are mirrored about where the fighter started.
 }
 
 pub type Move {
@@ -51,6 +52,10 @@ pub type Move {
 }
   // Nobody strikes before or after their move.
   claim @before.hit.is_empty() and @after.hit.is_empty()
+
+  // No move turns its fighter around.
+  claim not @before.is_turned and not @after.is_turned
+  claim every pose in @poses { not pose.is_turned }
 
 // `stance` has the boxes that can be struck while the fighter stands still.
 pub fn Move.new(name: Str, stance: [Rect], frames: [Frame], priority: Priority? = none) -> Move {
@@ -85,7 +90,7 @@ pub fn standing(stance: [Rect], x: Offset) -> Pose {
 }
 
 pub spec fn is_standing(pose: Pose, stance: [Rect], x: Int) -> Bool {
-  pose.x == x and pose.y == 0 and pose.hit.is_empty() and pose.hurt == stance
+  pose.x == x and pose.y == 0 and pose.hit.is_empty() and pose.hurt == stance and not pose.is_turned
 }
 
 // A frame's movement comes before its boxes, and an invulnerable frame has nothing to be struck.
