@@ -18,13 +18,14 @@
    just when it works.
 8. A move's frames are just those that its file's entries describe.
 9. Every starting distance is in exactly one of a move's `punish` rows, and a reply is listed there
-   just when it punishes, as I'd see by playing it frame by frame.
+   just when it punishes, as I'd see by playing it frame by frame, turn included.
 10. A move is guarded at just the distances in its reach.
 11. Stuns and pushes change nothing that `chart`, `reach` or `answers` prints.
 12. Differing names of ASCII letters and digits are different moves, and are listed unquoted.
 13. Priorities only ever turn a trade into a win. Every other win, and every miss, stays as it was,
     and so do a move's reach and advantage.
-14. Files with no priorities print just what they did before there were priorities.
+14. Files with no priorities have just the charts, reaches and advantages that they had before there
+    were priorities.
 
 ## Other rules
 - An answer is a reply that starts on the same frame or later, and wins outright, from a distance in
@@ -39,7 +40,7 @@
   stand on the ground, as far forward or back as it took them. So a move that ends in the air lands
   at once, with no warning.
 - Bodies don't block each other. Distances start at 0, the stage has no walls, and fighters pass
-  through each other without turning around.
+  through each other. The only one who ever turns around is an opponent who replies in `punish`.
 - Two boxes that strike don't clash. Only a strike on a box that can be struck is a contact.
 - Only the positions on each frame count, so a fast move can skip over its target between frames.
 - A file needs at least one move, and a move at least one frame. An unknown key is refused.
@@ -57,6 +58,10 @@
 - A reply punishes if it can start once the opponent is free, and no sooner than frame `--reaction`,
   and win outright before the move is over. A later strike that would have missed the guard can
   still hit it.
+- The opponent turns to start that reply just if the attacker is then past them, even if it loses
+  them the punish. That compares the attacker's position on the reply's first frame, after its
+  movement, with where the pushes left the opponent, before their own. Level isn't past. A turned
+  reply's boxes and movement are mirrored about that place, and it keeps its facing until it ends.
 - A move is safe on guard if it's guarded somewhere, and punished nowhere that it's guarded.
 - Moves and replies are listed in their file's order.
 - A move's name is unique in its file, and is printable text with no space at either end. Names are

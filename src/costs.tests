@@ -85,3 +85,17 @@ test "the opponent doesn't reply between two guarded strikes, however long the p
   expect found[0]
     == Row { span: Span { from: 0, until: 40 }, cost: Cost { advantage: 0, punished_by: [false] } }
 }
+
+type Near = Int where 0 <= it <= 200
+type WithinJab = Int where -39 <= it <= 39
+
+// Which side of the opponent a move stops on is no protection.
+test "a jab punishes a slow move that stops within its reach, on either side" (
+  distance: Near,
+  gap: WithinJab,
+) {
+  roll = [Frame { forward: distance + gap }] + List.filled(9, Frame { hurt: [body] })
+  found =
+    rows(Move("roll", [body], roll), Fighter { stance: [body], moves: [punch("jab", 3, 30)] }, 0)
+  expect piece_at(found, distance).cost.punished_by == [true]
+}

@@ -10,12 +10,23 @@ import ./moves { Move, Pose }
 import ./pairing { gives, is_clear_before, ruling }
 import ./priorities { prevails, tiebreak }
 
+// The opponent turns around to start a reply if the attacker is then past them. Level isn't past.
+pub spec fn turns(move: Move, start: Int, distance: Int) -> Bool {
+  move.pose_on(start).x > distance
+}
+
+// The opponent faces the usual way until their reply starts, and then keeps the facing that it has.
+pub spec fn replier_on(move: Move, reply: Move, start: Int, distance: Int, frame: Int) -> Pose {
+  is_turned = frame >= start and turns(move, start, distance)
+  Pose { ..reply.pose_on(frame - start), is_turned }
+}
+
 pub spec fn is_struck(move: Move, reply: Move, start: Int, distance: Int, frame: Int) -> Bool {
-  left_strikes(move.pose_on(frame), reply.pose_on(frame - start), distance)
+  left_strikes(move.pose_on(frame), replier_on(move, reply, start, distance, frame), distance)
 }
 
 pub spec fn lands(move: Move, reply: Move, start: Int, distance: Int, frame: Int) -> Bool {
-  right_strikes(move.pose_on(frame), reply.pose_on(frame - start), distance)
+  right_strikes(move.pose_on(frame), replier_on(move, reply, start, distance, frame), distance)
 }
 
 // The reply is struck on this frame, and doesn't go through that strike by its priority.
@@ -43,9 +54,9 @@ pub spec fn wins_before(
   }
 }
 
-// With no box made harmless, such a win is one by the usual rules of contact, as a chart shows it.
+// With no box made harmless and no turn, such a win is one that a chart shows.
 pub proof fn a_win_is_outright(move: Move, reply: Move, start: Size, distance: Int, end: Int) {
-  require wins_before(move, reply, 0, start, distance, end)
+  require wins_before(move, reply, 0, start, distance, end), not turns(move, start, distance)
   claim gives(move, reply, start, distance, :right)
   decreases end
 

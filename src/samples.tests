@@ -135,9 +135,11 @@ pub fn model_punishes(move: TinyMove, reply: TinyMove, reaction: Int, distance: 
   guarded = guard(move, reply, distance)
   free = guarded.free else 0
   for start in max(free, reaction)..move.frames.size {
+    is_past = move.frames[..start + 1].sum(each => Int(each.forward)) > guarded.distance
     for frame in free..move.frames.size {
+      is_replying = start <= frame < start + reply.frames.size
       a = move.pixels(frame, 0, faces_right: true)
-      b = reply.pixels(frame - start, guarded.distance, faces_right: false)
+      b = reply.pixels(frame - start, guarded.distance, faces_right: is_past and is_replying)
       is_struck = not guarded.harmless.has(frame) and a.hit.any(pixel => b.hurt.has(pixel))
       lands = b.hit.any(pixel => a.hurt.has(pixel))
       if lands and (not is_struck or both_land(move, reply, start) == "right") { return true }
