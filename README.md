@@ -62,8 +62,7 @@ Advantage is how many frames sooner the attacker is free.
 
 lunge
   distance  advantage  punished by
-  0-21      -6         -
-  22-92     -6         butt-strike
+  0-92      -6         butt-strike
   93-101    -6         -
   102-109   -5         -
   110-117   -4         -
@@ -74,10 +73,14 @@ lunge
 No move is safe on guard.
 ```
 
-From 22 to 92 pixels the lunge is guarded, the opponent is free 6 frames before the attacker, and
+From 0 to 92 pixels the lunge is guarded, the opponent is free 6 frames before the attacker, and
 the butt-strike wins in that time. A reply starts from where the pushes left the opponent, once
 they're free, and not before frame `--reaction` of the move. A move is safe on guard if it's guarded
 somewhere, and punished nowhere that it's guarded.
+
+If the attacker is past the opponent on a reply's first frame, the opponent turns around, and the
+whole reply is mirrored. That's how the butt-strike punishes at 0-21, where the lunge ends behind
+them. They have no choice, so turning can also take a punish away. Nobody turns in other commands.
 
 ## A fighter's file
 ```json
@@ -150,9 +153,9 @@ These hold for all files and distances, and for all delays up to 2^56 frames eit
 - **Costs.** Every starting distance is in exactly one of a move's `punish` rows. They run from 0
   upward, and a new one begins just where the advantage or the replies change. A row has the
   advantage of the last guarded strike, and no later strike hits an opponent who then stands still.
-- **Punishing.** A reply is in a row just when it punishes there, and none does at an advantage of 0
-  or more. A reply between two guarded strikes doesn't count, and nobody turns around. So a move can
-  be "safe on guard" though it has a long pause, or ends behind the opponent.
+- **Punishing.** A reply is in a row just when it punishes there, turned around just if the attacker
+  is past the opponent on its first frame. None punishes at an advantage of 0 or more. A reply
+  between two guarded strikes doesn't count, so a move with a long pause can be "safe on guard".
 - **Guarding.** A move is guarded at just the distances in its reach.
 - **Stuns and pushes** change no outcome of a pairing, at any distance or timing.
 - **Closing lists.** The last line that `reach` prints names just the moves with a gap. That of
@@ -194,8 +197,8 @@ since every timing is played once. It's longer with more boxes, and more frames 
 | 100 of 60 frames, each frame with four random boxes of each kind | 22 s | 42 s |
 | One of 3,000 frames that strikes all the way across the stage | 1 s | 3 s |
 
-`punish` takes about as long as `answers` on those moves, or a third longer on the random ones. Its
-time also grows with the rows that it prints, and a move whose pushes bring different distances to
-the same place can double those with each strike.
+`punish` takes about as long as `answers`, or twice as long for a move that advances, since replies
+to it are played facing both ways. Its time also grows with the rows that it prints, and a move
+whose pushes bring different distances to the same place can double those with each strike.
 
 Each frame takes about 200 bytes or more, even if it's a repeat.

@@ -65,20 +65,26 @@ pub proof fn a_win_is_outright(move: Move, reply: Move, start: Size, distance: I
   }
 }
 
-// Plays one start, from every distance at the same time.
-fn play(move: Move, reply: Move, live: Size, start: Size) -> Distances {
+// Plays one start, from every distance at the same time. The result only counts at the distances
+// from which the reply faces this way.
+fn play_facing(move: Move, reply: Move, live: Size, start: Size, is_turned: Bool) -> Distances {
   proved require start <= live, start < move.poses.size
-  claim every d in 0..endless { result.has(d) == wins(move, reply, live, start, d) }
+  claim every d in 0..endless {
+    if turns(move, start, d) == is_turned { result.has(d) == wins(move, reply, live, start, d) }
+  }
 
   var played = List<Exchange>()
   for frame in start..min(move.poses.size, start + reply.poses.size) {
     invariant every d in 0..endless {
-      (ruling(move, reply, start, first_contact(played, d)) == :right)
-        == wins_before(move, reply, live, start, d, frame)
+      if turns(move, start, d) == is_turned {
+        (ruling(move, reply, start, first_contact(played, d)) == :right)
+          == wins_before(move, reply, live, start, d, frame)
+      }
     }
 
     invariant every d in 0..endless {
-      if ruling(move, reply, start, first_contact(played, d)) != :right {
+      if turns(move, start, d) == is_turned
+          and ruling(move, reply, start, first_contact(played, d)) != :right {
         (first_contact(played, d) != :miss)
           == any earlier in live..frame { is_stopped(move, reply, start, d, earlier) }
       }
@@ -87,14 +93,27 @@ fn play(move: Move, reply: Move, live: Size, start: Size) -> Distances {
     attacker = move.pose(frame)
     replier = reply.pose(frame - start)
     if frame >= live and not attacker.hit.is_empty() {
-      played.push(Exchange(attacker, replier))
+      played.push(Exchange(attacker, Pose { ..replier, is_turned }))
     } else if not replier.hit.is_empty() {
-      played.push(Exchange(Pose { ..attacker, hit: [] }, replier))
+      played.push(Exchange(Pose { ..attacker, hit: [] }, Pose { ..replier, is_turned }))
     }
   }
 
   first = exchanges.join(played).settled(tiebreak(move, reply, start))
   first.by_right.difference(first.by_left)
+}
+
+// The reply turns at just the distances that the attacker has passed, so two plays cover them all.
+fn play(move: Move, reply: Move, live: Size, start: Size) -> Distances {
+  proved require start <= live, start < move.poses.size
+  claim every d in 0..endless { result.has(d) == wins(move, reply, live, start, d) }
+
+  unturned = play_facing(move, reply, live, start, is_turned: false)
+  advance = move.poses[start].x
+  if advance <= 0 { return unturned }
+  turned = play_facing(move, reply, live, start, is_turned: true)
+  ahead = Distances().complement().shifted(advance)
+  unturned.intersection(ahead).union(turned.difference(ahead))
 }
 
 // The reply wins with some start from `earliest` on. Only the frames from that start on are played.
@@ -118,7 +137,8 @@ pub spec fn Openings.is_right_from(self, move: Move, reply: Move, first: Int) ->
     }
 }
 
-// Each start is played at most twice, however many frames the move can be guarded on.
+// Each start is played at most twice for each facing, however many frames the move can be guarded
+// on.
 pub fn Openings.new(move: Move, reply: Move) -> Openings {
   claim result.is_right_from(move, reply, 0)
 
