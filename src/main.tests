@@ -887,3 +887,39 @@ test "a reply keeps the facing that it starts with" with scenarios {
       """,
   }
 }
+
+test "a reply that dodges, and lands long after the move is over, isn't an answer" with scenarios {
+  late = `{"repeat": 5, "invulnerable": true}, {"repeat": 120}, {` + fist + `}`
+  expect run_against("answers f.json", [("jab", jab)], [("slow", late)]) == CommandResult {
+    stdout: """
+      An answer starts with a delay of 0 or more, and wins inside the move's reach.
+
+      jab: reaches 0-69; NO ANSWER
+
+      Moves with no answer: jab
+
+      """,
+  }
+
+  // A chart still shows the late win.
+  expect cells(run_against("chart f.json", [("jab", jab)], [("slow", late)]).stdout)
+    .has(["-1 to 3", "-", "-", "0-69", "70+"])
+}
+
+test "an answer may land on the move's last frame, but not on the next" with scenarios {
+  counter = `{"repeat": 5, "invulnerable": true}, {"repeat": 3}, {` + fist + `}`
+  late = `{"repeat": 5, "invulnerable": true}, {"repeat": 5}, {` + fist + `}`
+  replies = [("counter", counter), ("late", late)]
+  expect run_against("answers f.json", [("jab", jab)], replies) == CommandResult {
+    stdout: """
+      An answer starts with a delay of 0 or more, and wins inside the move's reach.
+
+      jab: reaches 0-69; answered at every distance
+        answer   can win at  latest delay
+        counter  0-69        1 (at 0-69)
+
+      There are no moves with no answer.
+
+      """,
+  }
+}
