@@ -15,7 +15,7 @@
 5. Every relative start time is in exactly one row, and neighboring rows differ in their outcomes.
 6. Every gap in a move's reach is pointed out, however narrow, and nothing else is called a gap.
 7. A move is listed as having no answer just when it has none, and a reply is offered as an answer
-   just when it works.
+   just when it wins inside the move's reach before the move is over.
 8. A move's frames are just those that its file's entries describe.
 9. Every starting distance is in exactly one of a move's `punish` rows, and a reply is listed there
    just when it punishes, as I'd see by playing it frame by frame, turn included.
@@ -28,9 +28,10 @@
     were priorities.
 
 ## Other rules
-- An answer is a reply that starts on the same frame or later, and wins outright, from a distance in
-  the move's reach. A trade, a dodge and a hit from outside that reach aren't answers. One distance
-  is enough to keep a move off the closing list, and only its own lines show where it's unanswered.
+- An answer is a reply that starts on the same frame or later, and wins outright before frame N of
+  an N-frame move, counting from 0, from a distance in the move's reach. A trade, a dodge, a later
+  win and a hit from outside that reach aren't answers. One distance is enough to keep a move off
+  the closing list, and only its own lines show where it's unanswered.
 - A move's reach is the starting distances at which it hits an opponent who stands still. A gap is a
   miss with hits both nearer and farther, so a miss at point-blank range isn't one.
 - A move that can't hit a standing opponent has no reach, even if it would hit one who jumps. No

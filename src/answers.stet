@@ -1,16 +1,29 @@
 // Finds the opponent's answers to a move.
+import ./contact { right_strikes }
 import ./distances { Distances, endless }
 import ./fighters { Fighter }
 import ./moves { Move }
-import ./pairing { Delay, gives }
+import ./pairing { Delay, gives, gives_before }
 import ./reach { hits, reach }
 
 // The fewest frames that the opponent needs to start a reply.
 pub type Reaction = Size
 
-// A reply answers a move if it wins outright, where standing still would have lost.
+// A reply answers a move if it wins outright before the move is over, where standing still would
+// have lost.
 pub spec fn answers_at(move: Move, reply: Move, delay: Int, distance: Int) -> Bool {
-  hits(move, reply.before, distance) and gives(move, reply, delay, distance, :right)
+  hits(move, reply.before, distance)
+    and gives_before(move, reply, delay, distance, :right, move.poses.size)
+}
+
+// An answer is a win on the chart, and hits the attacker in one of the move's own poses, in which
+// they can't guard.
+pub proof fn an_answer_cannot_be_guarded(move: Move, reply: Move, delay: Size, distance: Int) {
+  require answers_at(move, reply, delay, distance)
+  claim gives(move, reply, delay, distance, :right)
+  claim any frame, pose in move.poses {
+    right_strikes(pose, reply.pose_on(frame - delay), distance)
+  }
 }
 
 pub spec fn can_answer(move: Move, reply: Move, reaction: Int, distance: Int) -> Bool {

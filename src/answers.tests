@@ -1,4 +1,5 @@
-import ./samples { TinyMove, body, model, out_of_reach, punch }
+import ./moves { Frame }
+import ./samples { TinyMove, body, model, model_wins_in_time, out_of_reach, punch }
 
 fn fighter(replies: [Move]) -> Fighter { Fighter { stance: [body], moves: replies } }
 
@@ -37,8 +38,21 @@ test "a reply that lands on the same frame is an answer only with the higher pri
   expect find(kick, fighter(replies), 0).answers.map(answer => answer.latest) == [2, 2, 3, 2]
 }
 
+type Frames = Int where 0 <= it <= 12
+
+test "a reply that dodges has to land while the attacker can't guard" (
+  recovery: Frames,
+  wait: Frames,
+) {
+  (fist, idle) = (punch("fist", 0, 30).poses[0].hit, Frame { hurt: [body] })
+  strike = Frame { ..idle, hit: fist }
+  move = Move("jab", [body], [strike] + List.filled(recovery, idle))
+  reply = Move("counter", [body], [Frame {}] + List.filled(wait, idle) + [strike])
+  expect find(move, fighter([reply]), 0).has_no_answer() == (wait >= recovery)
+}
+
 test "a move that threatens nobody needs no answer" {
-  step = Move("step", [body], [moves.Frame { forward: 3, hurt: [body] }])
+  step = Move("step", [body], [Frame { forward: 3, hurt: [body] }])
   expect not find(step, fighter([punch("jab", 2, 30)]), 0).has_no_answer()
 }
 
@@ -58,7 +72,7 @@ test "the answers are those that the model finds by trying everything" (
     if is_unanswered {
       for at, reply in replies {
         for delay in reaction..8 {
-          if model(move, reply, delay, distance) != "right" { continue }
+          if not model_wins_in_time(move, reply, delay, distance) { continue }
           is_unanswered = false
           latest[at] = max(latest[at] else delay, delay)
         }

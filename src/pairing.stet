@@ -47,6 +47,22 @@ pub spec fn gives(left: Move, right: Move, delay: Int, distance: Int, outcome: O
   }
 }
 
+// The earliest contact comes before the frame `end`, and has this outcome.
+pub spec fn gives_before(
+  left: Move,
+  right: Move,
+  delay: Int,
+  distance: Int,
+  outcome: Outcome,
+  end: Int,
+) -> Bool {
+  any first: Int {
+    first < end
+      and outcome_on(left, right, delay, distance, first) == outcome
+      and is_clear_before(left, right, delay, distance, first)
+  }
+}
+
 pub spec fn is_clear_before(left: Move, right: Move, delay: Int, distance: Int, end: Int) -> Bool {
   every frame: Int {
     if frame < end { outcome_on(left, right, delay, distance, frame) == :miss }

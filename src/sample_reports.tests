@@ -1,7 +1,9 @@
 // What each command should print for tiny fighters, worked out from the pixel-by-pixel model alone.
 // Each line is a list of its cells, so the width of a table's columns doesn't matter.
 import ./sample_files { TinyFile, names }
-import ./samples { TinyMove, model, model_advantage, model_punishes, out_of_reach }
+import ./samples {
+  TinyMove, model, model_advantage, model_punishes, model_wins_in_time, out_of_reach,
+}
 
 pub type Lines = List<List<Text>>
 
@@ -73,7 +75,7 @@ pub fn answers_lines(fighter: TinyFile, opponent: TinyFile, reaction: Int) -> Li
     var rows: Lines = [], unanswered = copy hits
     for reply_at, reply in opponent.moves() {
       wins = List.filled_by(longest_wait + 1, delay => {
-        members(d => delay >= reaction and hits[d] and model(move, reply, delay, d) == "right")
+        members(d => delay >= reaction and hits[d] and model_wins_in_time(move, reply, delay, d))
       })
 
       latest = wins.find_last_where(set => set.has(true)) else continue

@@ -91,7 +91,16 @@ fn both_land(left: TinyMove, right: TinyMove, delay: Int) -> Str {
 
 // Plays two moves pixel by pixel, and names the outcome.
 pub fn model(left: TinyMove, right: TinyMove, delay: Int, distance: Int) -> Str {
-  for frame in -delay.abs()..delay.abs() + 6 {
+  play_until(left, right, delay, distance, end: delay.abs() + 6)
+}
+
+// Says whether the reply has won by the time that the move is over.
+pub fn model_wins_in_time(move: TinyMove, reply: TinyMove, delay: Int, distance: Int) -> Bool {
+  play_until(move, reply, delay, distance, end: move.frames.size) == "right"
+}
+
+fn play_until(left: TinyMove, right: TinyMove, delay: Int, distance: Int, end: Int) -> Str {
+  for frame in -delay.abs()..end {
     a = left.pixels(frame, 0, faces_right: true)
     b = right.pixels(frame - delay, distance, faces_right: false)
     left_lands = a.hit.any(pixel => b.hurt.has(pixel))
