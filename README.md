@@ -14,7 +14,8 @@ and gives the exact starting distances at which each one wins, trades or misses.
   intervals. Leave out a name to pair all the moves.
 - `reach FILE` shows where each move hits an opponent who stands still, and the gaps in that.
 - `answers FILE` shows which replies beat each move inside its reach, and lists the moves with no
-  answer. A reply starts on the same frame or later, or at least `--reaction FRAMES` later.
+  answer. A reply starts on the same frame or later, or at least `--reaction FRAMES` later, and has
+  to win before the move is over. A chart shows later wins too.
 - `punish FILE [MOVE]` shows who is free first when a move is guarded, and which replies hit the
   attacker before they recover from a guard or a miss. It takes `--reaction` too.
 
@@ -146,10 +147,10 @@ These hold for all files and distances, and for all delays up to 2^56 frames eit
   it. The rows are in order, none is empty, and one only ends where an outcome changes.
 - **Reach.** A reach is just the distances that hit a standing opponent, and its gaps are just the
   misses that have a hit on both sides.
-- **Answers.** A reply is offered just when it can win outright inside the move's reach, starting
-  with a delay of `--reaction` or more. Each is offered once, in the file's order, with just the
-  distances at which it can do that, and the latest delay that works. The rest of the reach is
-  called unanswered.
+- **Answers.** A reply is offered just when it can win outright inside the move's reach before the
+  move is over, starting with a delay of `--reaction` or more. Each is offered once, in the file's
+  order, with just the distances at which it can do that, and the latest delay that works. The rest
+  of the reach is called unanswered.
 - **Costs.** Every starting distance is in exactly one of a move's `punish` rows. They run from 0
   upward, and a new one begins just where the advantage or the replies change. A row has the
   advantage of the last guarded strike, and no later strike hits an opponent who then stands still.

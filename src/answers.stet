@@ -89,7 +89,7 @@ fn try_reply(move: Move, threat: Distances, reply: Move, reaction: Reaction) -> 
       }
     }
 
-    wins = pairing.outcomes(move, reply, delay).right.intersection(threat)
+    wins = pairing.right_wins_in_time(move, reply, delay).intersection(threat)
     if wins.is_empty() { continue }
     distances = distances.union(wins)
     latest = delay

@@ -88,17 +88,31 @@ pub proof fn far_apart_is_a_miss(left: Move, right: Move, delay: Int, distance: 
   claim gives(left, right, delay, distance, :miss)
 }
 
-// Plays the moves once, from every distance at the same time.
-fn play(left: Move, right: Move, delay: Delay) -> Exchange {
-  claim every d in 0..endless { gives(left, right, delay, d, result.outcome_at(d)) }
+// Plays the frames before `end` once, from every distance at the same time.
+fn play(left: Move, right: Move, delay: Delay, end: Int) -> Exchange {
+  proved require end >= 0
+  claim every d in 0..endless {
+    if result.outcome_at(d) == :miss {
+      is_clear_before(left, right, delay, d, end)
+    } else {
+      gives_before(left, right, delay, d, result.outcome_at(d), end)
+    }
+  }
 
   var played = List<Exchange>()
-  for frame in min(0, delay)..max(left.poses.size, delay + right.poses.size) {
+  for frame in min(0, delay)..end {
     invariant every d in 0..endless {
       if first_contact(played, d) == :miss {
         is_clear_before(left, right, delay, d, frame)
       } else {
-        gives(left, right, delay, d, ruling(left, right, delay, first_contact(played, d)))
+        gives_before(
+          left,
+          right,
+          delay,
+          d,
+          ruling(left, right, delay, first_contact(played, d)),
+          frame,
+        )
       }
     }
 
@@ -132,13 +146,23 @@ pub fn outcomes(left: Move, right: Move, delay: Delay) -> Outcomes {
     }
   }
 
-  first = play(left, right, delay)
+  first = play(left, right, delay, end: max(left.poses.size, delay + right.poses.size))
   Outcomes {
     left: first.by_left.difference(first.by_right),
     right: first.by_right.difference(first.by_left),
     trade: first.by_left.intersection(first.by_right),
     miss: first.by_left.union(first.by_right).complement(),
   }
+}
+
+// Returns the distances from which the right move wins before the left one is over.
+pub fn right_wins_in_time(left: Move, right: Move, delay: Delay) -> Distances {
+  claim every d in 0..endless {
+    result.has(d) == gives_before(left, right, delay, d, :right, left.poses.size)
+  }
+
+  first = play(left, right, delay, end: left.poses.size)
+  first.by_right.difference(first.by_left)
 }
 
 // The same outcome, once the fighters have changed sides.
