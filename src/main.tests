@@ -923,3 +923,49 @@ test "an answer may land on the move's last frame, but not on the next" with sce
       """,
   }
 }
+
+test "answers names the moves that strike but have no reach" with scenarios {
+  fighter = broad_fighter([
+    (
+      "anti-air",
+      `{"repeat": 20, "invulnerable": true, "hit": [{"x": 0, "y": 95, "w": 55, "h": 10}]}`,
+    ),
+    ("backstep", `{"repeat": 5, "forward": -6}`),
+    ("jab", jab),
+    ("up, up", `{"hit": [{"x": 0, "y": 120, "w": 20, "h": 10}]}`),
+  ])
+
+  expect run_on_files("answers f.json", [("f.json", fighter)]) == CommandResult {
+    stdout: """
+      An answer starts with a delay of 0 or more, and wins inside the move's reach.
+
+      anti-air: never hits an opponent who stands still
+
+      backstep: never hits an opponent who stands still
+
+      jab: reaches 0-69; NO ANSWER
+
+      up, up: never hits an opponent who stands still
+
+      Not judged (no reach): anti-air, "up, up"
+      Moves with no answer: jab
+
+      """,
+  }
+}
+
+test "a roster doesn't pass unjudged against an empty stance" with scenarios {
+  ghost = `{"stance": [], "moves": [{"name": "jab", "frames": [` + jab + "]}]}"
+  files = [("f.json", broad_fighter([("jab", jab)])), ("g.json", ghost)]
+  expect run_on_files("answers f.json --against g.json", files) == CommandResult {
+    stdout: """
+      An answer starts with a delay of 0 or more, and wins inside the move's reach.
+
+      jab: never hits an opponent who stands still
+
+      Not judged (no reach): jab
+      There are no moves with no answer.
+
+      """,
+  }
+}
