@@ -34,9 +34,10 @@
   the closing list, and only its own lines show where it's unanswered.
 - A move's reach is the starting distances at which it hits an opponent who stands still. A gap is a
   miss with hits both nearer and farther, so a miss at point-blank range isn't one.
-- A move that can't hit a standing opponent has no reach, even if it would hit one who jumps. No
-  closing list names it, though it may still answer or punish another move. An empty `stance` is
-  allowed, and no move has any reach against it.
+- A move that can't hit a standing opponent has no reach, even if it would hit one who jumps. It may
+  still answer or punish another move. If it has a striking box, `answers` names it under "Not
+  judged", just above the last line, and no other closing list does. An empty `stance` is allowed,
+  and no move has any reach against it.
 - Outside a move, a fighter stands in their stance, and can be struck there. After the move they
   stand on the ground, as far forward or back as it took them. So a move that ends in the air lands
   at once, with no warning.

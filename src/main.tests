@@ -263,8 +263,12 @@ type Spellings = List<Spelling> where 1 <= it.size <= 4
 test "each list of moves reads back as just those moves" (drawn: Spellings) with scenarios {
   moves = Set.of(drawn.map(pieces => pieces.map(piece => piece.spelling).join(""))).keys()
   file = file_naming(moves)
-  scenarios.run(main, autostart: false, files: [("own.json", file.bytes)], () => {
+  ghost = `{"stance": [], "moves": [{"name": "a", "frames": [{}]}]}`
+  files = [("own.json", file.bytes), ("ghost.json", ghost.bytes)]
+  scenarios.run(main, autostart: false, files: files, () => {
+    unjudged = run_command("answers own.json --against ghost.json").stdout
     for (printed, heading) in [
+      (unjudged.replace("There are no moves with no answer.\n", ""), "Not judged (no reach): "),
       (run_command("reach own.json").stdout, "Moves with a gap: "),
       (run_command("answers own.json").stdout, "Moves with no answer: "),
       (run_command("punish own.json").stdout, "Safe on guard: "),

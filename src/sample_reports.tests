@@ -64,11 +64,12 @@ pub fn answers_lines(fighter: TinyFile, opponent: TinyFile, reaction: Int) -> Li
   var lines: Lines = [
     ["An answer starts with a delay of {reaction} or more, and wins inside the move's reach."],
   ]
-  var faulty = List<Text>()
+  var faulty = List<Text>(), unjudged = List<Text>()
   for at, move in fighter.moves() {
     hits = reach(move, opponent)
     if not hits.has(true) {
       lines.push(["{names[at]}: never hits an opponent who stands still"])
+      if move.frames.any(frame => frame.hit != (none, none)) { unjudged.push(names[at]) }
       continue
     }
 
@@ -103,6 +104,7 @@ pub fn answers_lines(fighter: TinyFile, opponent: TinyFile, reaction: Int) -> Li
     lines.append(rows)
   }
 
+  if not unjudged.is_empty() { lines.push(["Not judged (no reach): {unjudged.join(", ")}"]) }
   lines + [closing_line("no answer", faulty)]
 }
 

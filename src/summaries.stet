@@ -27,6 +27,12 @@ pub spec fn is_unanswerable(move: Move, opponent: Fighter, reaction: Int) -> Boo
     and every reply in opponent.moves { not works(move, reply, reaction) }
 }
 
+// The move has a striking box, but never hits an opponent who stands still.
+pub spec fn is_unjudged(move: Move, stance: [Rect]) -> Bool {
+  (any pose in move.poses { not pose.hit.is_empty() })
+    and every d in 0..endless { not hits(move, standing(stance, 0), d) }
+}
+
 // The report's last line names just these moves, in order.
 pub spec fn closes_with(report: [u8], fault: Str, faulty: [Move]) -> Bool {
   if faulty.is_empty() {
@@ -34,6 +40,13 @@ pub spec fn closes_with(report: [u8], fault: Str, faulty: [Move]) -> Bool {
   } else {
     report.ends_with("\nMoves with {fault}: {faulty.map(move => listed(move.name)).join(", ")}\n")
   }
+}
+
+// The line above the last names just these moves, in order, or is blank if there are none.
+pub spec fn warns_of(report: [u8], unjudged: [Move], last_line: Str) -> Bool {
+  if unjudged.is_empty() { return report.ends_with("\n\n{last_line}\n") }
+  names = unjudged.map(move => listed(move.name))
+  report.ends_with("\nNot judged (no reach): {names.join(", ")}\n{last_line}\n")
 }
 
 pub fn reach_report(fighter: Fighter, opponent: Fighter) -> Text {
@@ -57,11 +70,21 @@ pub fn reach_report(fighter: Fighter, opponent: Fighter) -> Text {
     + "\n{verdict("a gap", with_gaps)}\n"
 }
 
+// A move that can strike at all is named in one of the closing lines, unless some reply beats it.
+pub proof fn no_strike_passes_unseen(move: Move, opponent: Fighter, reaction: Int) {
+  require any pose in move.poses { not pose.hit.is_empty() }
+  claim is_unjudged(move, opponent.stance)
+    or is_unanswerable(move, opponent, reaction)
+    or any reply in opponent.moves { works(move, reply, reaction) }
+}
+
 pub fn answers_report(fighter: Fighter, opponent: Fighter, reaction: Reaction) -> Text {
-  claim closes_with(
+  spec unanswerable = fighter.moves.filter(move => is_unanswerable(move, opponent, reaction))
+  claim closes_with(result, "no answer", unanswerable)
+  claim warns_of(
     result,
-    "no answer",
-    fighter.moves.filter(move => is_unanswerable(move, opponent, reaction)),
+    fighter.moves.filter(move => is_unjudged(move, opponent.stance)),
+    verdict("no answer", unanswerable.map(move => listed(move.name))),
   )
 
   var report =
