@@ -15,7 +15,8 @@ and gives the exact starting distances at which each one wins, trades or misses.
 - `reach FILE` shows where each move hits an opponent who stands still, and the gaps in that.
 - `answers FILE` shows which replies beat each move inside its reach, and lists the moves with no
   answer. A reply starts on the same frame or later, or at least `--reaction FRAMES` later, and has
-  to win before the move is over. A chart shows later wins too.
+  to win before the move is over. A chart shows later wins too. Moves that strike but have no reach,
+  as an anti-air may, are listed as not judged.
 - `punish FILE [MOVE]` shows who is free first when a move is guarded, and which replies hit the
   attacker before they recover from a guard or a miss. It takes `--reaction` too.
 
@@ -161,7 +162,9 @@ These hold for all files and distances, and for all delays up to 2^56 frames eit
 - **Stuns and pushes** change no outcome of a pairing, at any distance or timing.
 - **Closing lists.** The last line that `reach` prints names just the moves with a gap. That of
   `answers` names just the moves that hit a standing opponent and have no answer. That of `punish`
-  names just the shown moves that are safe on guard. All keep the file's order.
+  names just the shown moves that are safe on guard. The line above the last of `answers` names just
+  the moves that have a striking box but no reach, or is blank if there are none. All keep the
+  file's order.
 - **Commands.** Each uses the fighter, opponent, moves and reaction that its parsed options name.
 - Working out a chart's rows, or a move's answers or costs, always ends, with no panic, given enough
   memory.

@@ -89,24 +89,34 @@ pub fn answers_report(fighter: Fighter, opponent: Fighter, reaction: Reaction) -
 
   var report =
     "An answer starts with a delay of {reaction} or more, and wins inside the move's reach.\n\n"
-  var with_no_answer = List<Text>()
+  var with_no_answer = List<Text>(), unjudged = List<Text>()
   for at, move in fighter.moves {
     invariant with_no_answer
       == fighter.moves[..at]
         .filter(each => is_unanswerable(each, opponent, reaction))
         .map(each => listed(each.name))
-    invariant report.ends_with("\n")
+    invariant unjudged
+      == fighter.moves[..at]
+        .filter(each => is_unjudged(each, opponent.stance))
+        .map(each => listed(each.name))
+    invariant report.ends_with("\n\n")
 
     found = answers.find(move, opponent, reaction)
     prove found.has_no_answer() == is_unanswerable(move, opponent, reaction)
     report += "{move.name}: {describe(found)}\n"
     if found.has_no_answer() { with_no_answer.push(listed(move.name)) }
+    if found.reach.is_empty() and move.poses.any(pose => not pose.hit.is_empty()) {
+      unjudged.push(listed(move.name))
+    }
   }
 
+  if not unjudged.is_empty() { report += "Not judged (no reach): {unjudged.join(", ")}\n" }
   report + "{verdict("no answer", with_no_answer)}\n"
 }
 
 fn describe(found: answers.Findings) -> Text {
+  claim result.ends_with("\n")
+
   if found.reach.is_empty() { return "never hits an opponent who stands still\n" }
   reaches = "reaches {found.reach.text()}"
   if found.has_no_answer() { return "{reaches}; NO ANSWER\n" }
