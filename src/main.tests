@@ -973,3 +973,29 @@ test "a roster doesn't pass unjudged against an empty stance" with scenarios {
       """,
   }
 }
+
+test "a reply named with a minus sign or an en dash is quoted" with scenarios {
+  poke = `{"repeat": 2}, {"hit": [{"x": 0, "y": 50, "w": 20, "h": 10}]}`
+  fighter = broad_fighter([
+    ("kick", `{` + fist + `}, {"repeat": 12}`),
+    ("\u{2212}", poke),
+    ("\u{2013}", `{"repeat": 2}, {"hit": [{"x": 0, "y": 50, "w": 30, "h": 10}]}`),
+    ("a\u{2013}b", poke),
+  ])
+
+  expect run_on_files("punish f.json kick", [("f.json", fighter)]) == CommandResult {
+    stdout: """
+      Advantage is how many frames sooner the attacker is free.
+
+      kick
+        distance  advantage  punished by
+        0-34      -12        kick, "\u{2212}", "\u{2013}", a\u{2013}b
+        35-44     -12        kick, "\u{2013}"
+        45-69     -12        kick
+        70+       miss       -
+
+      No move is safe on guard.
+
+      """,
+  }
+}
