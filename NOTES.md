@@ -70,5 +70,6 @@
   compared as they look, in a file and on the command line: invisible characters, the kind of space
   and how an accent was typed don't count. Case does, and so does a letter's alphabet.
 - A list of moves has commas between the names, so a name with a comma or a double quote is written
-  there in quotes, as in JSON. Among the replies that punish, so is a name that looks like `-`.
+  there in quotes, as in JSON. Among the replies that punish, so is a name that looks like a single
+  `-`, U+2010 to U+2015 or U+2212. Those are all still different names.
 - Nothing is printed if a file or a move's name is refused. Lost output exits with 101.

@@ -999,3 +999,36 @@ test "a reply named with a minus sign or an en dash is quoted" with scenarios {
       """,
   }
 }
+
+const dashes: List<Text> = [
+  "-",
+  "\u{2010}",
+  "\u{2011}",
+  "\u{2012}",
+  "\u{2013}",
+  "\u{2014}",
+  "\u{2015}",
+  "\u{2212}",
+]
+
+// The cell under "punished by", where all these replies punish.
+fn punishers_cell(replies: [Text]) -> Text {
+  done =
+    run_against("punish f.json", [("wait", `{"repeat": 9}`)], replies.map(name => (name[..], jab)))
+  cells(done.stdout)[3][2]
+}
+
+test "no reply reads as a lone dash, whatever is hidden in its name" with scenarios {
+  name = each("", "\u{feff}") + each(dashes) + each("", "\u{200b}", "\u{fe0f}")
+  expect punishers_cell([name]) == "\"{name}\""
+}
+
+test "the dashes are all different names" with scenarios {
+  expect punishers_cell(dashes) == dashes.map(dash => "\"{dash}\"").join(", ")
+}
+
+test "a reply that's more than a dash, or is a dash's neighbor, isn't quoted" with scenarios {
+  longer = dashes.flat_map(dash => ["{dash}{dash}", "{dash}a", "a{dash}"])
+  replies = longer + ["\u{2016}", "\u{2211}", "\u{2213}"]
+  expect punishers_cell(replies) == replies.join(", ")
+}
