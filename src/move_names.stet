@@ -45,5 +45,11 @@ pub fn listed(name: Str) -> Text {
 pub fn listed_as_reply(name: Str) -> Text {
   claim if is_plain(name) { result == name }
 
-  if appearance(name) == "-" { json.quote(name) } else { listed(name) }
+  if is_dash(appearance(name)) { json.quote(name) } else { listed(name) }
+}
+
+// The ASCII hyphen, Unicode's hyphens and dashes, and the minus sign.
+fn is_dash(text: Str) -> Bool {
+  text is "-" | "\u{2010}" | "\u{2011}" | "\u{2012}" | "\u{2013}" | "\u{2014}" | "\u{2015}"
+    | "\u{2212}"
 }
