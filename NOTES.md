@@ -1,15 +1,14 @@
 # Notes
 
 ## Open questions
-- Should anyone win when two moves have equal priorities and start on the same frame? The ticket
-  says that moves with priorities don't trade, but neither started first. Giving it to a side would
-  break rule 3, as when a move meets itself. So for now it stays a trade.
+None.
 
 ## Rules that must always hold
 1. Every whole-pixel distance has exactly one outcome, for a given pairing and timing.
 2. That outcome is what I'd see by playing the two moves frame by frame from that distance. Only the
    earliest contact decides it. If both strike on that frame it's a trade, unless both moves have a
-   priority. Then the higher wins, or between equals the one that started first, if either did.
+   priority. Then the higher wins, or between equals the one that started first. Equal priorities
+   that start on the same frame trade.
 3. Swapping the fighters and mirroring the stage swaps the winner and changes nothing else.
 4. Nobody is struck on a frame on which they're invulnerable.
 5. Every relative start time is in exactly one row, and neighboring rows differ in their outcomes.

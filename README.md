@@ -56,8 +56,13 @@ The distance is between the two fighters' starting points, and an interval inclu
 At a delay of -10, the kick starts 10 frames before the jab, and they trade from 48 to 73 pixels.
 Each column shows the outcome at its smallest distance, or `*` if it hides a whole interval.
 
+## Reading an answer
+A latest delay isn't a deadline, since starting sooner can lose. `answers examples/karate.json` says
+that the uppercut beats the lunge with a latest delay of `9 (at 105-110)`. At those distances it
+loses with a delay of 0, 1 or 2. The pairing's chart shows which delays work.
+
 ## Reading what a move costs
-The last command above prints:
+The last of the four commands at the top prints:
 
 ```text
 Advantage is how many frames sooner the attacker is free.
@@ -176,9 +181,11 @@ the rows, intervals, answers and costs, before those are turned into text. So th
 - Decoding a file: its keys, ranges, names and defaults, which entries may have a stun or a push,
   and that a null priority is refused.
 - Parsing the command line, the error messages and the exit codes.
-- Which other names look the same, and which need quotes in a list, as a move named `1, 2` does.
+- Which other names look the same, and which need quotes in a list, as a move named `1, 2` does, or
+  a reply named with a dash.
 - That stuns and pushes change no byte of what `chart`, `reach` and `answers` print.
-- That files with no priorities print the same bytes as before there were any.
+- That files with no priorities have the same charts, reaches and advantages as before there were
+  any.
 - Printing the results: that every pairing and move is shown, and that each heading and table has
   the right names and numbers in the right places.
 - Drawing a chart. It's only proved that the scale reaches the distance that it's asked to.

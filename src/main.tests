@@ -56,6 +56,17 @@ test "the costs in README.md are those that are printed" with scenarios {
   })
 }
 
+test "starting sooner than the latest delay can lose, as README.md says" with scenarios {
+  with_tool(() => {
+    expect cells(run_command("answers karate.json").stdout)
+      .has(["uppercut", "0-120", "9 (at 105-110)"])
+    exact =
+      cells(run_command("chart karate.json lunge uppercut").stdout).filter(row => row.size == 5)
+    expect exact.filter(row => row[0] is "0" | "1" | "2").map(row => row[1])
+      == ["77-112", "85-120", "0-1, 85-120"]
+  })
+}
+
 test "several charts are each whole, with a blank line between them" with scenarios {
   with_tool(() => {
     expect run_command("chart staff.json thrust").stdout
