@@ -55,3 +55,17 @@ sed 's/"name": "m\([0-9]*\)"/&, "priority": \1/' roster.json > ranked.json
 has_line 'Moves with no answer: m1'
 "$PROGRAM" punish ranked.json > out
 [ "$(grep -c 'punished by$' out)" = 100 ]
+
+# A reply turns to hit a move that has gone a trillion pixels past. Its box and step are at their
+# limits too, so the mirrored box is beyond the range of a file.
+cat > past.json <<'END'
+{"stance": [{"x": 0, "y": 0, "w": 1, "h": 1}],
+ "moves": [
+  {"name": "pass", "frames": [{"repeat": 1000, "forward": 1000000000, "invulnerable": true}, {}]},
+  {"name": "far", "frames": [
+   {"forward": 1000000000, "hit": [{"x": 1000000000, "y": 0, "w": 1000000000, "h": 1}]}]}]}
+END
+
+"$PROGRAM" punish past.json pass > out
+has_line '  997000000001-998000000000    miss       far'
+has_line '  1002000000001-1003000000000  miss       far'
