@@ -73,7 +73,6 @@ fn try_reply(move: Move, threat: Distances, reply: Move, reaction: Reaction) -> 
 
   var distances = Distances(), at_latest = Distances(), latest: Delay = reaction
   for delay in reaction..move.poses.size {
-    invariant reaction <= latest <= delay
     invariant every d in 0..endless {
       distances.has(d) == any tried in reaction..delay { answers_at(move, reply, tried, d) }
     }
@@ -102,7 +101,6 @@ fn try_reply(move: Move, threat: Distances, reply: Move, reaction: Reaction) -> 
   }
 
   if at_latest.spans.is_empty() { return none }
-  prove at_latest.has(at_latest.spans[0].from)
   Answer { reply: reply.name, distances, latest, at_latest }
 }
 

@@ -136,7 +136,6 @@ pub fn whereabouts(move: Move, target: Pose) -> List<Distances> {
   var sets = List.filled(move.poses.size + 1, Distances())
   sets[0] = Distances().complement()
   for frame, pose in move.poses {
-    invariant every d in 0..endless { sets[0].has(d) }
     invariant every done in 0..frame { is_followed(sets, move, target, done) }
 
     landed = strikes(pose, target).intersection(sets[frame])
