@@ -208,8 +208,9 @@ since every timing is played once. It's longer with more boxes, and more frames 
 | 100 of 60 frames, each frame with four random boxes of each kind | 22 s | 42 s |
 | One of 3,000 frames that strikes all the way across the stage | 1 s | 3 s |
 
-`punish` takes about as long as `answers`, or twice as long for a move that advances, since replies
-to it are played facing both ways. Its time also grows with the rows that it prints, and a move
-whose pushes bring different distances to the same place can double those with each strike.
+`punish` takes about as long as `answers`, or two to three times as long for a move that advances,
+since replies to it are played facing both ways. Its time also grows with the rows that it prints,
+and a move whose pushes bring different distances to the same place can double those with each
+strike.
 
 Each frame takes about 200 bytes or more, even if it's a repeat.

@@ -299,7 +299,7 @@ pub spec fn is_same_but_for_guarding(a: Move, b: Move) -> Bool {
   }
 }
 
-// Charts, reaches and answers are all made of these outcomes.
+// Charts and reaches are made of these outcomes.
 pub proof fn stuns_and_pushes_change_no_outcome(
   left: Move,
   right: Move,
@@ -318,6 +318,28 @@ pub proof fn stuns_and_pushes_change_no_outcome(
 
     distances.same_members_are_equal(found.of(outcome), changed.of(outcome))
   }
+}
+
+// Answers are made of these wins.
+pub proof fn stuns_and_pushes_change_no_win_in_time(
+  left: Move,
+  right: Move,
+  new_left: Move,
+  new_right: Move,
+  delay: Delay,
+) {
+  require is_same_but_for_guarding(left, new_left), is_same_but_for_guarding(right, new_right)
+  require left.poses.size == new_left.poses.size
+
+  spec found = right_wins_in_time(left, right, delay)
+  spec changed = right_wins_in_time(new_left, new_right, delay)
+  claim found == changed
+
+  prove every d: Int, frame: Int {
+    outcome_on(left, right, delay, d, frame) == outcome_on(new_left, new_right, delay, d, frame)
+  }
+
+  distances.same_members_are_equal(found, changed)
 }
 
 // Unless both moves have a priority, it's a trade just when both strike on the earliest frame that
