@@ -10,197 +10,181 @@ const karate: Str = embed "../examples/karate.json"
 const staff: Str = embed "../examples/staff.json"
 const readme: Str = embed "../README.md"
 
-fn with_tool(scene: fn()) {
-  files = [("karate.json", karate), ("staff.json", staff), ("empty.json", "\{}")]
-  scenarios.run(main, autostart: false, files: files.map(x => (x.0, x.1.bytes)), scene)
+// A file's name and its text.
+pub type File = (Str, Text)
+
+pub fn examples() -> List<File> { [("karate.json", karate), ("staff.json", staff)] }
+
+fn on_machine(files: [File], scene: fn()) {
+  scenarios.run(main, autostart: false, files: files.map(file => (file.0, file.1.bytes)), scene)
+}
+
+// Runs the program once, on a simulated machine that has just these files.
+pub fn strike(arguments: Str, files: [File] = examples()) -> CommandResult {
+  var done = CommandResult {}
+  on_machine(files, () => { done = run_command(arguments) })
+  done
 }
 
 fn titles(arguments: Str) -> List<Text> {
-  run_command(arguments).stdout
-    .lines()
-    .filter(line => line.contains("(left)"))
-    .map(line => "{line}")
+  strike(arguments).stdout.lines().filter(line => line.contains("(left)")).map(line => "{line}")
 }
 
 test "chart draws a pairing, and then gives its exact distances" with scenarios {
-  with_tool(() => {
-    expect run_command("chart karate.json jab sweep") == CommandResult {
-      stdout: """
-        jab (left) against sweep (right)
-        The delay is how many frames later the right one starts. Distances are in pixels.
+  expect strike("chart karate.json jab sweep") == CommandResult {
+    stdout: """
+      jab (left) against sweep (right)
+      The delay is how many frames later the right one starts. Distances are in pixels.
 
-        delay      0         20        40        60        80
-        1 or less  RRRRRRRRRRRRRRRRRRRRRRRRRRRRRRRRRRRRRRRRRRRRRRRR..
-        2 or more  LLLLLLLLLLLLLLLLLLLLLLLLLLLLLLLLLLLRRRRRRRRRRRRR..
-        L left wins  R right wins  = trade  . miss
+      delay      0         20        40        60        80
+      1 or less  RRRRRRRRRRRRRRRRRRRRRRRRRRRRRRRRRRRRRRRRRRRRRRRR..
+      2 or more  LLLLLLLLLLLLLLLLLLLLLLLLLLLLLLLLLLLRRRRRRRRRRRRR..
+      L left wins  R right wins  = trade  . miss
 
-        delay      left wins  trade  right wins  miss
-        1 or less  -          -      0-94        95+
-        2 or more  0-69       -      70-94       95+
+      delay      left wins  trade  right wins  miss
+      1 or less  -          -      0-94        95+
+      2 or more  0-69       -      70-94       95+
 
-        """,
-    }
-  })
+      """,
+  }
 }
 
 test "the chart in README.md is the one that's printed" with scenarios {
-  with_tool(() => {
-    expect readme.contains("```text\n{run_command("chart karate.json jab axe-kick").stdout}```")
-  })
+  expect readme.contains("```text\n{strike("chart karate.json jab axe-kick").stdout}```")
 }
 
 test "the costs in README.md are those that are printed" with scenarios {
-  with_tool(() => {
-    printed = run_command("punish karate.json lunge --against staff.json").stdout
-    expect readme.contains("```text\n{printed}```")
-  })
+  report = strike("punish karate.json lunge --against staff.json").stdout
+  expect readme.contains("```text\n{report}```")
 }
 
 test "starting sooner than the latest delay can lose, as README.md says" with scenarios {
-  with_tool(() => {
-    expect cells(run_command("answers karate.json").stdout)
-      .has(["uppercut", "0-120", "9 (at 105-110)"])
-    exact =
-      cells(run_command("chart karate.json lunge uppercut").stdout).filter(row => row.size == 5)
-    expect exact.filter(row => row[0] is "0" | "1" | "2").map(row => row[1])
-      == ["77-112", "85-120", "0-1, 85-120"]
-  })
+  expect cells(strike("answers karate.json").stdout).has(["uppercut", "0-120", "9 (at 105-110)"])
+  exact = cells(strike("chart karate.json lunge uppercut").stdout).filter(row => row.size == 5)
+  expect exact.filter(row => row[0] is "0" | "1" | "2").map(row => row[1])
+    == ["77-112", "85-120", "0-1, 85-120"]
 }
 
 test "several charts are each whole, with a blank line between them" with scenarios {
-  with_tool(() => {
-    expect run_command("chart staff.json thrust").stdout
-      == run_command("chart staff.json thrust thrust").stdout
-        + "\n"
-        + run_command("chart staff.json thrust butt-strike").stdout
-  })
+  expect strike("chart staff.json thrust").stdout
+    == strike("chart staff.json thrust thrust").stdout
+      + "\n"
+      + strike("chart staff.json thrust butt-strike").stdout
 }
 
 test "chart pairs all the moves that aren't named" with scenarios {
-  with_tool(() => {
-    expect titles("chart karate.json").size == 36
-    expect titles("chart karate.json jab sweep") == ["jab (left) against sweep (right)"]
-    expect titles("chart karate.json jab --against staff.json")
-      == ["jab (left) against thrust (right)", "jab (left) against butt-strike (right)"]
-  })
+  expect titles("chart karate.json").size == 36
+  expect titles("chart karate.json jab sweep") == ["jab (left) against sweep (right)"]
+  expect titles("chart karate.json jab --against staff.json")
+    == ["jab (left) against thrust (right)", "jab (left) against butt-strike (right)"]
 }
 
 test "reach points out the gaps, which depend on the opponent's stance" with scenarios {
-  with_tool(() => {
-    expect run_command("reach karate.json") == CommandResult {
-      stdout: """
-        A move's reach is the distances from which it hits an opponent who stands still.
+  expect strike("reach karate.json") == CommandResult {
+    stdout: """
+      A move's reach is the distances from which it hits an opponent who stands still.
 
-        move      reach         gaps
-        jab       0-69          -
-        lunge     0-120         -
-        sweep     0-94          -
-        axe-kick  0-39, 48-104  40-47
-        uppercut  0-54          -
-        backstep  -             -
+      move      reach         gaps
+      jab       0-69          -
+      lunge     0-120         -
+      sweep     0-94          -
+      axe-kick  0-39, 48-104  40-47
+      uppercut  0-54          -
+      backstep  -             -
 
-        Moves with a gap: axe-kick
+      Moves with a gap: axe-kick
 
-        """,
-    }
+      """,
+  }
 
-    expect run_command("reach karate.json --against staff.json").stdout
-      .contains("0-36, 51-101  37-50\n")
-    expect run_command("reach staff.json").stdout.ends_with("\nThere are no moves with a gap.\n")
-  })
+  expect strike("reach karate.json --against staff.json").stdout.contains("0-36, 51-101  37-50\n")
+  expect strike("reach staff.json").stdout.ends_with("\nThere are no moves with a gap.\n")
 }
 
 test "answers lists what beats each move, and the moves that nothing beats" with scenarios {
-  with_tool(() => {
-    expect run_command("answers karate.json --against staff.json --reaction 3") == CommandResult {
-      stdout: """
-        An answer starts with a delay of 3 or more, and wins inside the move's reach.
+  expect strike("answers karate.json --against staff.json --reaction 3") == CommandResult {
+    stdout: """
+      An answer starts with a delay of 3 or more, and wins inside the move's reach.
 
-        jab: reaches 0-66; NO ANSWER
+      jab: reaches 0-66; NO ANSWER
 
-        lunge: reaches 0-117; unanswered at 0-17, 89-101
-          answer       can win at      latest delay
-          butt-strike  18-88, 102-117  5 (at 110-117)
+      lunge: reaches 0-117; unanswered at 0-17, 89-101
+        answer       can win at      latest delay
+        butt-strike  18-88, 102-117  5 (at 110-117)
 
-        sweep: reaches 0-91; NO ANSWER
+      sweep: reaches 0-91; NO ANSWER
 
-        axe-kick: reaches 0-36, 51-101; answered at every distance
-          answer       can win at           latest delay
-          thrust       51-101               4 (at 51-55)
-          butt-strike  0-36, 51-56, 98-101  9 (at 98-101)
+      axe-kick: reaches 0-36, 51-101; answered at every distance
+        answer       can win at           latest delay
+        thrust       51-101               4 (at 51-55)
+        butt-strike  0-36, 51-56, 98-101  9 (at 98-101)
 
-        uppercut: reaches 0-51; NO ANSWER
+      uppercut: reaches 0-51; NO ANSWER
 
-        backstep: never hits an opponent who stands still
+      backstep: never hits an opponent who stands still
 
-        Moves with no answer: jab, sweep, uppercut
+      Moves with no answer: jab, sweep, uppercut
 
-        """,
-    }
+      """,
+  }
 
-    expect run_command("answers karate.json").stdout
-      .ends_with("There are no moves with no answer.\n")
-    expect run_command("answers karate.json") == run_command("answers karate.json --reaction 0")
-    expect run_command("answers karate.json --reaction -1").exit_code == 2
-  })
+  expect strike("answers karate.json").stdout.ends_with("There are no moves with no answer.\n")
+  expect strike("answers karate.json") == strike("answers karate.json --reaction 0")
+  expect strike("answers karate.json --reaction -1").exit_code == 2
 }
 
 test "each kind of mistake has its message and exit code, and prints no results" with scenarios {
-  with_tool(() => {
-    expect run_command("chart empty.json")
-      == CommandResult { exit_code: 1, stderr: "strike: empty.json: \"stance\": is needed\n" }
-    expect run_command("chart karate.json --against x")
-      == CommandResult { exit_code: 2, stderr: "strike: \"x\": no such file or folder\n" }
-    expect run_command("chart karate.json jab jab --against staff.json") == CommandResult {
-      exit_code: 2,
-      stderr: "strike: no move is named \"jab\". The moves are: thrust, butt-strike\n",
-    }
+  expect strike("chart empty.json", [("empty.json", "\{}")])
+    == CommandResult { exit_code: 1, stderr: "strike: empty.json: \"stance\": is needed\n" }
+  expect strike("chart karate.json --against x")
+    == CommandResult { exit_code: 2, stderr: "strike: \"x\": no such file or folder\n" }
+  expect strike("chart karate.json jab jab --against staff.json") == CommandResult {
+    exit_code: 2,
+    stderr: "strike: no move is named \"jab\". The moves are: thrust, butt-strike\n",
+  }
 
-    expect run_command("chart").exit_code == 2
-    expect run_command("--help").stdout.contains("usage")
-  })
+  expect strike("chart").exit_code == 2
+  expect strike("--help").stdout.contains("usage")
 }
 
 test "punish fails as the other commands do" with scenarios {
-  with_tool(() => {
-    rest = each("empty.json", "x", "karate.json --against x", "staff.json jab")
-    expect run_command("punish {rest}") == run_command("chart {rest}")
-    expect run_command(each("punish", "punish karate.json --reaction -1")).exit_code == 2
-  })
+  rest = each("empty.json", "x", "karate.json --against x", "staff.json jab")
+  files = examples() + [("empty.json", "\{}")]
+  expect strike("punish {rest}", files) == strike("chart {rest}", files)
+  expect strike(each("punish", "punish karate.json --reaction -1")).exit_code == 2
 }
 
 test "a reader that goes away ends the tool with 141" with scenarios {
-  with_tool(() => {
+  on_machine(examples(), () => {
     process = start_command("chart karate.json")
     process.close_output()
     expect process.wait_for_exit(1m) == 141
   })
 }
 
-// Runs a command on two generated files, and checks that it prints these lines and nothing else.
-fn expect_report(arguments: Str, fighter: TinyFile, opponent: TinyFile, expected: Lines) {
-  files = [("own.json", fighter.text()), ("other.json", opponent.text())]
-  scenarios.run(main, autostart: false, files: files.map(x => (x.0, x.1.bytes)), () => {
-    done = run_command("{arguments} --against other.json")
-    expect (done.exit_code, done.stderr) == (0, "")
-    expect cells(done.stdout) == expected
-  })
+// The lines of a run that has to succeed, each as a list of its cells.
+pub fn printed(done: CommandResult) -> Lines {
+  expect (done.exit_code, done.stderr) == (0, "")
+  cells(done.stdout)
 }
 
 test "reach prints what the model finds" (fighter: TinyFile, opponent: TinyFile) with scenarios {
-  expect_report("reach own.json", fighter, opponent, reach_lines(fighter, opponent))
+  files = [("f.json", fighter.text()), ("g.json", opponent.text())]
+  expect printed(strike("reach f.json --against g.json", files)) == reach_lines(fighter, opponent)
 }
 
 test "answers prints what the model finds" (fighter: TinyFile, opponent: TinyFile, reaction: Level)
     with scenarios {
   expected = answers_lines(fighter, opponent, reaction)
-  expect_report("answers own.json --reaction {reaction}", fighter, opponent, expected)
+  files = [("f.json", fighter.text()), ("g.json", opponent.text())]
+  expect printed(strike("answers f.json --reaction {reaction} --against g.json", files)) == expected
 }
 
 test "punish prints what the model finds" (fighter: TinyFile, opponent: TinyFile, reaction: Level)
     with scenarios {
   expected = punish_lines(fighter, opponent, reaction)
-  expect_report("punish own.json --reaction {reaction}", fighter, opponent, expected)
+  files = [("f.json", fighter.text()), ("g.json", opponent.text())]
+  expect printed(strike("punish f.json --reaction {reaction} --against g.json", files)) == expected
 }
 
 test "chart prints what the model finds" (fighter: TinyFile, opponent: TinyFile) with scenarios {
@@ -214,23 +198,15 @@ test "chart prints what the model finds" (fighter: TinyFile, opponent: TinyFile)
     expected.append(chart_lines(fighter.moves()[last], reply))
   }
 
-  expect_report("chart own.json {names[last]}", fighter, opponent, expected)
-}
-
-fn run_on_files(arguments: Str, files: [(Str, Text)]) -> CommandResult {
-  var done = CommandResult {}
-  scenarios.run(main, autostart: false, files: files.map(x => (x.0, x.1.bytes)), () => {
-    done = run_command(arguments)
-  })
-
-  done
+  files = [("f.json", fighter.text()), ("g.json", opponent.text())]
+  expect printed(strike("chart f.json {names[last]} --against g.json", files)) == expected
 }
 
 test "chart, reach and answers ignore stuns and pushes" (file: TinyFile) with scenarios {
-  arguments = "{each("chart", "reach", "answers")} own.json"
-  done = run_on_files(arguments, [("own.json", file.text())])
+  arguments = "{each("chart", "reach", "answers")} f.json"
+  done = strike(arguments, [("f.json", file.text())])
   expect done.exit_code == 0
-  expect done == run_on_files(arguments, [("own.json", file.without_stuns_or_pushes().text())])
+  expect done == strike(arguments, [("f.json", file.without_stuns_or_pushes().text())])
 }
 
 // Splits a list as its reader would: at each comma that isn't between quotes.
@@ -275,36 +251,31 @@ test "each list of moves reads back as just those moves" (drawn: Spellings) with
   moves = Set.of(drawn.map(pieces => pieces.map(piece => piece.spelling).join(""))).keys()
   file = file_naming(moves)
   ghost = `{"stance": [], "moves": [{"name": "a", "frames": [{}]}]}`
-  files = [("own.json", file.bytes), ("ghost.json", ghost.bytes)]
-  scenarios.run(main, autostart: false, files: files, () => {
-    unjudged = run_command("answers own.json --against ghost.json").stdout
-    for (printed, heading) in [
-      (unjudged.replace("There are no moves with no answer.\n", ""), "Not judged (no reach): "),
-      (run_command("reach own.json").stdout, "Moves with a gap: "),
-      (run_command("answers own.json").stdout, "Moves with no answer: "),
-      (run_command("punish own.json").stdout, "Safe on guard: "),
-      (run_command("chart own.json missing").stderr, "The moves are: "),
-    ] {
-      list = printed.cut_text(heading).1 else panic("every move is listed")
-      expect read_list(list) == moves
-    }
-  })
-}
-
-fn run_on_moves(moves: [Text], arguments: Str) -> CommandResult {
-  run_on_files(arguments, [("own.json", file_naming(moves))])
+  files = [("f.json", file), ("ghost.json", "{ghost}")]
+  unjudged = strike("answers f.json --against ghost.json", files).stdout
+  for (output, heading) in [
+    (unjudged.replace("There are no moves with no answer.\n", ""), "Not judged (no reach): "),
+    (strike("reach f.json", files).stdout, "Moves with a gap: "),
+    (strike("answers f.json", files).stdout, "Moves with no answer: "),
+    (strike("punish f.json", files).stdout, "Safe on guard: "),
+    (strike("chart f.json missing", files).stderr, "The moves are: "),
+  ] {
+    list = output.cut_text(heading).1 else panic("every move is listed")
+    expect read_list(list) == moves
+  }
 }
 
 // A name that's pasted into a file may have an accent as a separate character, or a hidden one.
 test "a move is found by the name that its reader sees" with scenarios {
   (written, typed) = each(("fouette\u{301}", "fouett\u{e9}"), ("jab\u{200b}", "jab"))
-  done = run_on_moves([written], "chart own.json {typed}")
+  done = strike("chart f.json {typed}", [("f.json", file_naming([written]))])
   expect done.stderr == ""
   expect done.stdout.starts_with("{written} (left)")
 }
 
 test "a name that looks blank, or just like another, is refused" with scenarios {
-  expect run_on_moves(["jab", each("jab\u{200b}", "\u{200b}")], "reach own.json").exit_code == 1
+  fighter = file_naming(["jab", each("jab\u{200b}", "\u{200b}")])
+  expect strike("reach f.json", [("f.json", fighter)]).exit_code == 1
 }
 
 // Each row has two ways to write what looks the same.
@@ -324,7 +295,8 @@ test "names are refused, told apart and found by how they look" (first: Glyphs, 
   other = each(first, second)
   seen = [first, other].map(glyphs => glyphs.map(glyph => glyph.plain).join(""))
   written = [seen[0], other.map(glyph => glyph.pasted).join("")]
-  done = run_on_moves(written, shlex.join(["chart", "own.json", seen[1], written[1]]))
+  arguments = shlex.join(["chart", "f.json", seen[1], written[1]])
+  done = strike(arguments, [("f.json", file_naming(written))])
   if seen[0] != seen[1] and seen.all(name => not name.is_empty() and name.trim() == name) {
     expect done.stdout.starts_with("{written[1]} (left) against {written[1]} (right)\n")
   } else {
@@ -335,10 +307,10 @@ test "names are refused, told apart and found by how they look" (first: Glyphs, 
 test "a reply that looks like a dash is quoted, but only among the replies" with scenarios {
   name = each("-", "-\u{200b}")
   wait = `{"stance": [{"x": 0, "y": 0, "w": 1, "h": 1}], "moves": [{"name": "a", "frames": [{}]}]}`
-  files = [("own.json", "{wait}"), ("dash.json", file_naming([name]))]
-  expect cells(run_on_files("punish own.json --against dash.json", files).stdout)[4]
+  files = [("f.json", "{wait}"), ("dash.json", file_naming([name]))]
+  expect cells(strike("punish f.json --against dash.json", files).stdout)[4]
     == ["1", "miss", "\"{name}\""]
-  expect run_on_files("punish dash.json", files).stdout.ends_with("\nSafe on guard: {name}\n")
+  expect strike("punish dash.json", files).stdout.ends_with("\nSafe on guard: {name}\n")
 }
 
 // A fighter with these moves, each of which is a name and its entries.
@@ -371,7 +343,7 @@ test "punish shows each move's advantage and what punishes it, and names the saf
     ),
   ])
 
-  done = run_on_files("punish f.json", [("f.json", fighter)])
+  done = strike("punish f.json", [("f.json", fighter)])
   expect done == CommandResult {
     stdout: """
       Advantage is how many frames sooner the attacker is free.
@@ -408,7 +380,7 @@ test "a strike that travels is guarded once, on the first frame on which it land
     ("poke", [`{"repeat": 1}`, `{"hit": [{"x": 0, "y": 10, "w": 20, "h": 4}]}`, `{"repeat": 2}`]),
   ])
 
-  done = run_on_files("punish f.json slide", [("f.json", fighter)])
+  done = strike("punish f.json slide", [("f.json", fighter)])
   expect done == CommandResult {
     stdout: """
       Advantage is how many frames sooner the attacker is free.
@@ -452,7 +424,7 @@ test "pushes add up, and only the last stun counts" with scenarios {
     ),
   ])
 
-  done = run_on_files("punish f.json one-two", [("f.json", fighter)])
+  done = strike("punish f.json one-two", [("f.json", fighter)])
   expect done == CommandResult {
     stdout: """
       Advantage is how many frames sooner the attacker is free.
@@ -488,7 +460,7 @@ test "a later strike that misses the guard still hits a reply" with scenarios {
   opponent =
     slim_fighter([("rush", [`{"forward": 10}`, `{"hit": [{"x": 0, "y": 10, "w": 20, "h": 4}]}`])])
 
-  done = run_on_files("punish f.json --against g.json", [("f.json", fighter), ("g.json", opponent)])
+  done = strike("punish f.json --against g.json", [("f.json", fighter), ("g.json", opponent)])
   expect done == CommandResult {
     stdout: """
       Advantage is how many frames sooner the attacker is free.
@@ -535,7 +507,7 @@ test "a reply may wait out invulnerable frames, and odd names are quoted" with s
     ("-", [`{"repeat": 2}`, `{"hit": [{"x": 0, "y": 10, "w": 6, "h": 4}]}`]),
   ])
 
-  done = run_on_files("punish f.json --against g.json", [("f.json", fighter), ("g.json", opponent)])
+  done = strike("punish f.json --against g.json", [("f.json", fighter), ("g.json", opponent)])
   expect done == CommandResult {
     stdout: """
       Advantage is how many frames sooner the attacker is free.
@@ -582,7 +554,7 @@ test "a reply doesn't start before the opponent can react" with scenarios {
     ),
   ])
 
-  done = run_on_files("punish f.json kick --reaction 7", [("f.json", fighter)])
+  done = strike("punish f.json kick --reaction 7", [("f.json", fighter)])
   expect done == CommandResult {
     stdout: """
       Advantage is how many frames sooner the attacker is free.
@@ -604,7 +576,7 @@ test "a stun on an entry that doesn't strike is a mistake in the file" with scen
     ("jab", [`{"repeat": 2, "stun": 4}`, `{"hit": [{"x": 0, "y": 10, "w": 20, "h": 4}]}`]),
   ])
 
-  done = run_on_files("punish f.json", [("f.json", fighter)])
+  done = strike("punish f.json", [("f.json", fighter)])
   expect (done.exit_code, done.stdout) == (1, "")
   expect done.stderr.contains("stun")
 }
@@ -621,7 +593,7 @@ test "reach ignores the largest stun and push" with scenarios {
     ),
   ])
 
-  done = run_on_files("reach f.json", [("f.json", fighter)])
+  done = strike("reach f.json", [("f.json", fighter)])
   expect done == CommandResult {
     stdout: """
       A move's reach is the distances from which it hits an opponent who stands still.
@@ -661,7 +633,7 @@ fn ranked_replies(entries: Str) -> Text {
 
 test "a chart shows the higher priority winning where there was a trade" with scenarios {
   fighter = ranked_fighter([("jab", "0", quick), ("kick", "1", slow)])
-  done = run_on_files("chart f.json jab kick", [("f.json", fighter)])
+  done = strike("chart f.json jab kick", [("f.json", fighter)])
   expect done == CommandResult {
     stdout: """
       jab (left) against kick (right)
@@ -683,7 +655,7 @@ test "a chart shows the higher priority winning where there was a trade" with sc
 test "priorities are compared across files" with scenarios {
   fighter = ranked_fighter([("jab", "100", quick)])
   opponent = ranked_fighter([("kick", "99", slow)])
-  done = run_on_files("chart f.json --against g.json", [("f.json", fighter), ("g.json", opponent)])
+  done = strike("chart f.json --against g.json", [("f.json", fighter), ("g.json", opponent)])
   expect done == CommandResult {
     stdout: """
       jab (left) against kick (right)
@@ -704,7 +676,7 @@ test "priorities are compared across files" with scenarios {
 
 test "between equal priorities, the move that started first wins" with scenarios {
   fighter = ranked_fighter([("jab", "5", quick), ("kick", "5", slow)])
-  done = run_on_files("chart f.json kick jab", [("f.json", fighter)])
+  done = strike("chart f.json kick jab", [("f.json", fighter)])
   expect done == CommandResult {
     stdout: """
       kick (left) against jab (right)
@@ -725,7 +697,7 @@ test "between equal priorities, the move that started first wins" with scenarios
 
 test "a move with no priority still trades with one that has one" with scenarios {
   fighter = ranked_fighter([("jab", none, quick), ("kick", "9", slow)])
-  done = run_on_files("chart f.json jab kick", [("f.json", fighter)])
+  done = strike("chart f.json jab kick", [("f.json", fighter)])
   expect done == CommandResult {
     stdout: """
       jab (left) against kick (right)
@@ -749,7 +721,7 @@ test "a move with no priority still trades with one that has one" with scenarios
 test "a win by priority is an answer" with scenarios {
   fighter = ranked_fighter([("kick", "2", slow), ("knee", "7", slow)])
   opponent = ranked_replies(quick)
-  done = run_on_files("answers f.json --against g.json --reaction 2", [
+  done = strike("answers f.json --against g.json --reaction 2", [
     ("f.json", fighter),
     ("g.json", opponent),
   ])
@@ -777,7 +749,7 @@ test "a win by priority punishes" with scenarios {
       + `"hurt": [{"x": -5, "y": 0, "w": 10, "h": 10}, {"x": 0, "y": 0, "w": 12, "h": 5}]}`
   )
 
-  done = run_on_files("punish f.json --against g.json --reaction 1", [
+  done = strike("punish f.json --against g.json --reaction 1", [
     ("f.json", fighter),
     ("g.json", opponent),
   ])
@@ -800,13 +772,13 @@ test "a win by priority punishes" with scenarios {
 
 test "a priority that's too high or null is a mistake in the file" with scenarios {
   (command, priority) = each(("reach", "101"), ("chart", "null"))
-  done = run_on_files("{command} f.json", [("f.json", ranked_fighter([("jab", priority, quick)]))])
+  done = strike("{command} f.json", [("f.json", ranked_fighter([("jab", priority, quick)]))])
   expect (done.exit_code, done.stdout) == (1, "")
   expect done.stderr.contains("priority")
 }
 
 test "a chart keeps the trade between equal priorities that start together" with scenarios {
-  done = run_on_files("chart f.json", [("f.json", ranked_fighter([("jab", "5", quick)]))])
+  done = strike("chart f.json", [("f.json", ranked_fighter([("jab", "5", quick)]))])
   expect cells(done.stdout).last_items(3) == [
     ["-1 or less", "-", "-", "0-14", "15+"],
     ["0", "-", "0-14", "-", "15+"],
@@ -824,14 +796,10 @@ fn broad_fighter(moves: [(Str, Text)]) -> Text {
 const fist = `"hit": [{"x": 0, "y": 50, "w": 55, "h": 10}]`
 const jab = `{"repeat": 3}, {` + fist + `}, {"repeat": 6}`
 
-fn run_against(arguments: Str, moves: [(Str, Text)], replies: [(Str, Text)]) -> CommandResult {
-  files = [("f.json", broad_fighter(moves)), ("g.json", broad_fighter(replies))]
-  run_on_files("{arguments} --against g.json", files)
-}
-
 test "the opponent turns around to punish a move that ends behind them" with scenarios {
   dash = `{` + fist + `, "stun": 5}, {"repeat": 4, "forward": 25}, {"repeat": 30}`
-  expect run_against("punish f.json", [("dash", dash)], [("jab", jab)]) == CommandResult {
+  files = [("f.json", broad_fighter([("dash", dash)])), ("g.json", broad_fighter([("jab", jab)]))]
+  expect strike("punish f.json --against g.json", files) == CommandResult {
     stdout: """
       Advantage is how many frames sooner the attacker is free.
 
@@ -849,10 +817,8 @@ test "the opponent turns around to punish a move that ends behind them" with sce
 }
 
 test "the example lunge is punished where it passes the opponent" with scenarios {
-  with_tool(() => {
-    nearest = cells(run_command("punish karate.json lunge").stdout)[3]
-    expect nearest[1..] == ["-6", "jab, uppercut"]
-  })
+  nearest = cells(strike("punish karate.json lunge").stdout)[3]
+  expect nearest[1..] == ["-6", "jab, uppercut"]
 }
 
 // From 40 on, the push leaves the opponent level with the attacker or beyond, so they don't turn.
@@ -861,7 +827,8 @@ test "turning can take a punish away, and level isn't past" with scenarios {
     + fist
     + `, "stun": 1, "push": 10}, {"forward": 50, "invulnerable": true}, `
     + `{"repeat": 8, "hurt": [{"x": -40, "y": 0, "w": 10, "h": 90}]}`
-  expect run_against("punish f.json", [("vault", vault)], [("jab", jab)]) == CommandResult {
+  files = [("f.json", broad_fighter([("vault", vault)])), ("g.json", broad_fighter([("jab", jab)]))]
+  expect strike("punish f.json --against g.json", files) == CommandResult {
     stdout: """
       Advantage is how many frames sooner the attacker is free.
 
@@ -886,7 +853,8 @@ test "a reply keeps the facing that it starts with" with scenarios {
   medium = `{"repeat": 6}, {` + fist + `}, {"repeat": 6}`
   heavy = `{"repeat": 7}, {` + fist + `}, {"repeat": 6}`
   replies = [("medium", medium), ("heavy", heavy)]
-  expect run_against("punish f.json --reaction 1", [("roll", roll)], replies) == CommandResult {
+  files = [("f.json", broad_fighter([("roll", roll)])), ("g.json", broad_fighter(replies))]
+  expect strike("punish f.json --reaction 1 --against g.json", files) == CommandResult {
     stdout: """
       Advantage is how many frames sooner the attacker is free.
 
@@ -905,7 +873,8 @@ test "a reply keeps the facing that it starts with" with scenarios {
 
 test "a reply that dodges, and lands long after the move is over, isn't an answer" with scenarios {
   late = `{"repeat": 5, "invulnerable": true}, {"repeat": 120}, {` + fist + `}`
-  expect run_against("answers f.json", [("jab", jab)], [("slow", late)]) == CommandResult {
+  files = [("f.json", broad_fighter([("jab", jab)])), ("g.json", broad_fighter([("slow", late)]))]
+  expect strike("answers f.json --against g.json", files) == CommandResult {
     stdout: """
       An answer starts with a delay of 0 or more, and wins inside the move's reach.
 
@@ -917,7 +886,7 @@ test "a reply that dodges, and lands long after the move is over, isn't an answe
   }
 
   // A chart still shows the late win.
-  expect cells(run_against("chart f.json", [("jab", jab)], [("slow", late)]).stdout)
+  expect cells(strike("chart f.json --against g.json", files).stdout)
     .has(["-1 to 3", "-", "-", "0-69", "70+"])
 }
 
@@ -925,7 +894,8 @@ test "an answer may land on the move's last frame, but not on the next" with sce
   counter = `{"repeat": 5, "invulnerable": true}, {"repeat": 3}, {` + fist + `}`
   late = `{"repeat": 5, "invulnerable": true}, {"repeat": 5}, {` + fist + `}`
   replies = [("counter", counter), ("late", late)]
-  expect run_against("answers f.json", [("jab", jab)], replies) == CommandResult {
+  files = [("f.json", broad_fighter([("jab", jab)])), ("g.json", broad_fighter(replies))]
+  expect strike("answers f.json --against g.json", files) == CommandResult {
     stdout: """
       An answer starts with a delay of 0 or more, and wins inside the move's reach.
 
@@ -950,7 +920,7 @@ test "answers names the moves that strike but have no reach" with scenarios {
     ("up, up", `{"hit": [{"x": 0, "y": 120, "w": 20, "h": 10}]}`),
   ])
 
-  expect run_on_files("answers f.json", [("f.json", fighter)]) == CommandResult {
+  expect strike("answers f.json", [("f.json", fighter)]) == CommandResult {
     stdout: """
       An answer starts with a delay of 0 or more, and wins inside the move's reach.
 
@@ -972,7 +942,7 @@ test "answers names the moves that strike but have no reach" with scenarios {
 test "a roster doesn't pass unjudged against an empty stance" with scenarios {
   ghost = `{"stance": [], "moves": [{"name": "jab", "frames": [` + jab + "]}]}"
   files = [("f.json", broad_fighter([("jab", jab)])), ("g.json", ghost)]
-  expect run_on_files("answers f.json --against g.json", files) == CommandResult {
+  expect strike("answers f.json --against g.json", files) == CommandResult {
     stdout: """
       An answer starts with a delay of 0 or more, and wins inside the move's reach.
 
@@ -994,7 +964,7 @@ test "a reply named with a minus sign or an en dash is quoted" with scenarios {
     ("a\u{2013}b", poke),
   ])
 
-  expect run_on_files("punish f.json kick", [("f.json", fighter)]) == CommandResult {
+  expect strike("punish f.json kick", [("f.json", fighter)]) == CommandResult {
     stdout: """
       Advantage is how many frames sooner the attacker is free.
 
@@ -1024,8 +994,9 @@ const dashes: List<Text> = [
 
 // The cell under "punished by", where all these replies punish.
 fn punishers_cell(replies: [Text]) -> Text {
-  done =
-    run_against("punish f.json", [("wait", `{"repeat": 9}`)], replies.map(name => (name[..], jab)))
+  fighter = broad_fighter([("wait", `{"repeat": 9}`)])
+  opponent = broad_fighter(replies.map(name => (name[..], jab)))
+  done = strike("punish f.json --against g.json", [("f.json", fighter), ("g.json", opponent)])
   cells(done.stdout)[3][2]
 }
 
