@@ -3,6 +3,10 @@ import json
 import shlex
 import server/scenarios { CommandResult, run_command, start_command }
 import ./sample_files { TinyFile, names }
+import ./sample_json {
+  at_each_priority, broad_stance, dot_stance, empty_stance, fighter_json, fist, jab, move_json,
+  quick, short_stance, slim_stance, slow,
+}
 import ./sample_reports { Lines, answers_lines, cells, chart_lines, punish_lines, reach_lines }
 import ./samples { Level }
 
@@ -228,13 +232,10 @@ fn read_list(list: Str) -> List<Text> {
   })
 }
 
-// Each of these moves has a gap and no answer, and is safe on guard.
-fn file_naming(moves: [Text]) -> Text {
-  boxes = `[{"x": 0, "y": 0, "w": 1, "h": 1}, {"x": 5, "y": 0, "w": 1, "h": 1}]`
-  entries =
-    moves.map(name => `{"name": ` + json.quote(name) + `, "frames": [{"hit": ` + boxes + "}]}")
-  `{"stance": [{"x": 0, "y": 0, "w": 1, "h": 1}], "moves": [` + entries.join(", ") + "]}"
-}
+// A move with just this entry has a gap and no answer, and is safe on guard.
+const two_dots = `{"hit": [{"x": 0, "y": 0, "w": 1, "h": 1}, {"x": 5, "y": 0, "w": 1, "h": 1}]}`
+
+fn moves_named(written: [Text]) -> List<Text> { written.map(name => move_json(name, [two_dots])) }
 
 table Piece | spelling: Str {
   letter    | "a"
@@ -249,9 +250,9 @@ type Spellings = List<Spelling> where 1 <= it.size <= 4
 
 test "each list of moves reads back as just those moves" (drawn: Spellings) with scenarios {
   moves = Set.of(drawn.map(pieces => pieces.map(piece => piece.spelling).join(""))).keys()
-  file = file_naming(moves)
-  ghost = `{"stance": [], "moves": [{"name": "a", "frames": [{}]}]}`
-  files = [("f.json", file), ("ghost.json", "{ghost}")]
+  file = fighter_json(dot_stance, moves_named(moves))
+  ghost = fighter_json(empty_stance, [move_json("a", [`{}`])])
+  files = [("f.json", file), ("ghost.json", ghost)]
   unjudged = strike("answers f.json --against ghost.json", files).stdout
   for (output, heading) in [
     (unjudged.replace("There are no moves with no answer.\n", ""), "Not judged (no reach): "),
@@ -268,13 +269,14 @@ test "each list of moves reads back as just those moves" (drawn: Spellings) with
 // A name that's pasted into a file may have an accent as a separate character, or a hidden one.
 test "a move is found by the name that its reader sees" with scenarios {
   (written, typed) = each(("fouette\u{301}", "fouett\u{e9}"), ("jab\u{200b}", "jab"))
-  done = strike("chart f.json {typed}", [("f.json", file_naming([written]))])
+  fighter = fighter_json(dot_stance, moves_named([written]))
+  done = strike("chart f.json {typed}", [("f.json", fighter)])
   expect done.stderr == ""
   expect done.stdout.starts_with("{written} (left)")
 }
 
 test "a name that looks blank, or just like another, is refused" with scenarios {
-  fighter = file_naming(["jab", each("jab\u{200b}", "\u{200b}")])
+  fighter = fighter_json(dot_stance, moves_named(["jab", each("jab\u{200b}", "\u{200b}")]))
   expect strike("reach f.json", [("f.json", fighter)]).exit_code == 1
 }
 
@@ -296,7 +298,7 @@ test "names are refused, told apart and found by how they look" (first: Glyphs, 
   seen = [first, other].map(glyphs => glyphs.map(glyph => glyph.plain).join(""))
   written = [seen[0], other.map(glyph => glyph.pasted).join("")]
   arguments = shlex.join(["chart", "f.json", seen[1], written[1]])
-  done = strike(arguments, [("f.json", file_naming(written))])
+  done = strike(arguments, [("f.json", fighter_json(dot_stance, moves_named(written)))])
   if seen[0] != seen[1] and seen.all(name => not name.is_empty() and name.trim() == name) {
     expect done.stdout.starts_with("{written[1]} (left) against {written[1]} (right)\n")
   } else {
@@ -306,41 +308,26 @@ test "names are refused, told apart and found by how they look" (first: Glyphs, 
 
 test "a reply that looks like a dash is quoted, but only among the replies" with scenarios {
   name = each("-", "-\u{200b}")
-  wait = `{"stance": [{"x": 0, "y": 0, "w": 1, "h": 1}], "moves": [{"name": "a", "frames": [{}]}]}`
-  files = [("f.json", "{wait}"), ("dash.json", file_naming([name]))]
+  wait = fighter_json(dot_stance, [move_json("a", [`{}`])])
+  files = [("f.json", wait), ("dash.json", fighter_json(dot_stance, moves_named([name])))]
   expect cells(strike("punish f.json --against dash.json", files).stdout)[4]
     == ["1", "miss", "\"{name}\""]
   expect strike("punish dash.json", files).stdout.ends_with("\nSafe on guard: {name}\n")
 }
 
-// A fighter with these moves, each of which is a name and its entries.
-fn slim_fighter(moves: [(Str, List<Text>)]) -> Text {
-  written = moves.map(((name, entries)) => {
-    `{"name": ` + json.quote(name) + `, "frames": [` + entries.join(", ") + "]}"
-  })
-
-  `{"stance": [{"x": -5, "y": 0, "w": 10, "h": 20}], "moves": [` + written.join(", ") + "]}"
-}
-
 test "punish shows each move's advantage and what punishes it, and names the safe moves"
     with scenarios {
-  fighter = slim_fighter([
-    (
-      "jab",
-      [
-        `{"repeat": 2}`,
-        `{"hit": [{"x": 0, "y": 10, "w": 20, "h": 4}], "stun": 4, "push": 3}`,
-        `{"repeat": 3}`,
-      ],
-    ),
-    (
-      "kick",
-      [
-        `{"repeat": 3}`,
-        `{"hit": [{"x": 0, "y": 10, "w": 30, "h": 4}], "stun": 2, "push": 5}`,
-        `{"repeat": 6}`,
-      ],
-    ),
+  fighter = fighter_json(slim_stance, [
+    move_json("jab", [
+      `{"repeat": 2}`,
+      `{"hit": [{"x": 0, "y": 10, "w": 20, "h": 4}], "stun": 4, "push": 3}`,
+      `{"repeat": 3}`,
+    ]),
+    move_json("kick", [
+      `{"repeat": 3}`,
+      `{"hit": [{"x": 0, "y": 10, "w": 30, "h": 4}], "stun": 2, "push": 5}`,
+      `{"repeat": 6}`,
+    ]),
   ])
 
   done = strike("punish f.json", [("f.json", fighter)])
@@ -368,16 +355,17 @@ test "punish shows each move's advantage and what punishes it, and names the saf
 }
 
 test "a strike that travels is guarded once, on the first frame on which it lands" with scenarios {
-  fighter = slim_fighter([
-    (
-      "slide",
-      [
-        `{"repeat": 1}`,
-        `{"repeat": 4, "forward": 4, "hit": [{"x": 0, "y": 10, "w": 10, "h": 4}], "stun": 3, "push": 20}`,
-        `{"repeat": 3}`,
-      ],
-    ),
-    ("poke", [`{"repeat": 1}`, `{"hit": [{"x": 0, "y": 10, "w": 20, "h": 4}]}`, `{"repeat": 2}`]),
+  fighter = fighter_json(slim_stance, [
+    move_json("slide", [
+      `{"repeat": 1}`,
+      `{"repeat": 4, "forward": 4, "hit": [{"x": 0, "y": 10, "w": 10, "h": 4}], "stun": 3, "push": 20}`,
+      `{"repeat": 3}`,
+    ]),
+    move_json("poke", [
+      `{"repeat": 1}`,
+      `{"hit": [{"x": 0, "y": 10, "w": 20, "h": 4}]}`,
+      `{"repeat": 2}`,
+    ]),
   ])
 
   done = strike("punish f.json slide", [("f.json", fighter)])
@@ -403,25 +391,19 @@ test "a strike that travels is guarded once, on the first frame on which it land
 }
 
 test "pushes add up, and only the last stun counts" with scenarios {
-  fighter = slim_fighter([
-    (
-      "one-two",
-      [
-        `{"repeat": 1}`,
-        `{"hit": [{"x": 0, "y": 10, "w": 10, "h": 4}], "stun": 9, "push": 8}`,
-        `{"repeat": 1}`,
-        `{"hit": [{"x": 0, "y": 10, "w": 12, "h": 4}], "stun": 1, "push": 6}`,
-        `{"repeat": 4}`,
-      ],
-    ),
-    (
-      "jab",
-      [
-        `{"repeat": 2}`,
-        `{"hit": [{"x": 0, "y": 10, "w": 20, "h": 4}], "stun": 4, "push": 3}`,
-        `{"repeat": 3}`,
-      ],
-    ),
+  fighter = fighter_json(slim_stance, [
+    move_json("one-two", [
+      `{"repeat": 1}`,
+      `{"hit": [{"x": 0, "y": 10, "w": 10, "h": 4}], "stun": 9, "push": 8}`,
+      `{"repeat": 1}`,
+      `{"hit": [{"x": 0, "y": 10, "w": 12, "h": 4}], "stun": 1, "push": 6}`,
+      `{"repeat": 4}`,
+    ]),
+    move_json("jab", [
+      `{"repeat": 2}`,
+      `{"hit": [{"x": 0, "y": 10, "w": 20, "h": 4}], "stun": 4, "push": 3}`,
+      `{"repeat": 3}`,
+    ]),
   ])
 
   done = strike("punish f.json one-two", [("f.json", fighter)])
@@ -445,20 +427,18 @@ test "pushes add up, and only the last stun counts" with scenarios {
 }
 
 test "a later strike that misses the guard still hits a reply" with scenarios {
-  fighter = slim_fighter([
-    (
-      "feint",
-      [
-        `{"hit": [{"x": 0, "y": 10, "w": 10, "h": 4}], "push": 20}`,
-        `{"repeat": 1}`,
-        `{"hit": [{"x": 0, "y": 10, "w": 18, "h": 4}]}`,
-        `{"repeat": 1}`,
-      ],
-    ),
+  fighter = fighter_json(slim_stance, [
+    move_json("feint", [
+      `{"hit": [{"x": 0, "y": 10, "w": 10, "h": 4}], "push": 20}`,
+      `{"repeat": 1}`,
+      `{"hit": [{"x": 0, "y": 10, "w": 18, "h": 4}]}`,
+      `{"repeat": 1}`,
+    ]),
   ])
 
-  opponent =
-    slim_fighter([("rush", [`{"forward": 10}`, `{"hit": [{"x": 0, "y": 10, "w": 20, "h": 4}]}`])])
+  opponent = fighter_json(slim_stance, [
+    move_json("rush", [`{"forward": 10}`, `{"hit": [{"x": 0, "y": 10, "w": 20, "h": 4}]}`]),
+  ])
 
   done = strike("punish f.json --against g.json", [("f.json", fighter), ("g.json", opponent)])
   expect done == CommandResult {
@@ -482,29 +462,23 @@ test "a later strike that misses the guard still hits a reply" with scenarios {
 }
 
 test "a reply may wait out invulnerable frames, and odd names are quoted" with scenarios {
-  fighter = slim_fighter([
-    (
-      "vanish, low",
-      [
-        `{"hit": [{"x": 0, "y": 10, "w": 10, "h": 4}], "stun": 1}`,
-        `{"repeat": 1}`,
-        `{"repeat": 5, "invulnerable": true}`,
-      ],
-    ),
-    (
-      "swing",
-      [
-        `{"hit": [{"x": 0, "y": 10, "w": 10, "h": 4}], "stun": 1}`,
-        `{"repeat": 5, "invulnerable": true}`,
-        `{"repeat": 1}`,
-      ],
-    ),
-    ("wait", [`{"repeat": 2}`]),
+  fighter = fighter_json(slim_stance, [
+    move_json("vanish, low", [
+      `{"hit": [{"x": 0, "y": 10, "w": 10, "h": 4}], "stun": 1}`,
+      `{"repeat": 1}`,
+      `{"repeat": 5, "invulnerable": true}`,
+    ]),
+    move_json("swing", [
+      `{"hit": [{"x": 0, "y": 10, "w": 10, "h": 4}], "stun": 1}`,
+      `{"repeat": 5, "invulnerable": true}`,
+      `{"repeat": 1}`,
+    ]),
+    move_json("wait", [`{"repeat": 2}`]),
   ])
 
-  opponent = slim_fighter([
-    ("1, 2", [`{"repeat": 1}`, `{"hit": [{"x": 0, "y": 10, "w": 10, "h": 4}]}`]),
-    ("-", [`{"repeat": 2}`, `{"hit": [{"x": 0, "y": 10, "w": 6, "h": 4}]}`]),
+  opponent = fighter_json(slim_stance, [
+    move_json("1, 2", [`{"repeat": 1}`, `{"hit": [{"x": 0, "y": 10, "w": 10, "h": 4}]}`]),
+    move_json("-", [`{"repeat": 2}`, `{"hit": [{"x": 0, "y": 10, "w": 6, "h": 4}]}`]),
   ])
 
   done = strike("punish f.json --against g.json", [("f.json", fighter), ("g.json", opponent)])
@@ -535,23 +509,17 @@ test "a reply may wait out invulnerable frames, and odd names are quoted" with s
 }
 
 test "a reply doesn't start before the opponent can react" with scenarios {
-  fighter = slim_fighter([
-    (
-      "jab",
-      [
-        `{"repeat": 2}`,
-        `{"hit": [{"x": 0, "y": 10, "w": 20, "h": 4}], "stun": 4, "push": 3}`,
-        `{"repeat": 3}`,
-      ],
-    ),
-    (
-      "kick",
-      [
-        `{"repeat": 3}`,
-        `{"hit": [{"x": 0, "y": 10, "w": 30, "h": 4}], "stun": 2, "push": 5}`,
-        `{"repeat": 6, "hurt": [{"x": -5, "y": 0, "w": 25, "h": 20}]}`,
-      ],
-    ),
+  fighter = fighter_json(slim_stance, [
+    move_json("jab", [
+      `{"repeat": 2}`,
+      `{"hit": [{"x": 0, "y": 10, "w": 20, "h": 4}], "stun": 4, "push": 3}`,
+      `{"repeat": 3}`,
+    ]),
+    move_json("kick", [
+      `{"repeat": 3}`,
+      `{"hit": [{"x": 0, "y": 10, "w": 30, "h": 4}], "stun": 2, "push": 5}`,
+      `{"repeat": 6, "hurt": [{"x": -5, "y": 0, "w": 25, "h": 20}]}`,
+    ]),
   ])
 
   done = strike("punish f.json kick --reaction 7", [("f.json", fighter)])
@@ -572,8 +540,8 @@ test "a reply doesn't start before the opponent can react" with scenarios {
 }
 
 test "a stun on an entry that doesn't strike is a mistake in the file" with scenarios {
-  fighter = slim_fighter([
-    ("jab", [`{"repeat": 2, "stun": 4}`, `{"hit": [{"x": 0, "y": 10, "w": 20, "h": 4}]}`]),
+  fighter = fighter_json(slim_stance, [
+    move_json("jab", [`{"repeat": 2, "stun": 4}`, `{"hit": [{"x": 0, "y": 10, "w": 20, "h": 4}]}`]),
   ])
 
   done = strike("punish f.json", [("f.json", fighter)])
@@ -582,15 +550,12 @@ test "a stun on an entry that doesn't strike is a mistake in the file" with scen
 }
 
 test "reach ignores the largest stun and push" with scenarios {
-  fighter = slim_fighter([
-    (
-      "one-two",
-      [
-        `{"hit": [{"x": 0, "y": 10, "w": 10, "h": 4}], "stun": 1000, "push": 1000000000}`,
-        `{"repeat": 1}`,
-        `{"hit": [{"x": 30, "y": 10, "w": 5, "h": 4}], "stun": 0, "push": 0}`,
-      ],
-    ),
+  fighter = fighter_json(slim_stance, [
+    move_json("one-two", [
+      `{"hit": [{"x": 0, "y": 10, "w": 10, "h": 4}], "stun": 1000, "push": 1000000000}`,
+      `{"repeat": 1}`,
+      `{"hit": [{"x": 30, "y": 10, "w": 5, "h": 4}], "stun": 0, "push": 0}`,
+    ]),
   ])
 
   done = strike("reach f.json", [("f.json", fighter)])
@@ -607,32 +572,11 @@ test "reach ignores the largest stun and push" with scenarios {
   }
 }
 
-// A fighter with these moves, each of which is a name, its priority as it's written, and its
-// entries.
-fn ranked_fighter(moves: [(Str, Str?, Str)]) -> Text {
-  written = moves.map(((name, priority, entries)) => {
-    key = priority.map(it => "\"priority\": {it}, ") else ""
-    "\{\"name\": \"{name}\", {key}\"frames\": [{entries}]}"
-  })
-
-  `{"stance": [{"x": -5, "y": 0, "w": 10, "h": 10}], "moves": [` + written.join(", ") + "]}"
-}
-
-const quick = `{}, {"hit": [{"x": 0, "y": 0, "w": 10, "h": 5}]}, {"repeat": 2}`
-const slow = `{"repeat": 3}, {"hit": [{"x": 0, "y": 0, "w": 20, "h": 5}]}, {"repeat": 2}`
-
-// The same reply with each of the priorities around 2, and with none.
-fn ranked_replies(entries: Str) -> Text {
-  ranked_fighter([
-    ("light", "1", entries),
-    ("even", "2", entries),
-    ("heavy", "3", entries),
-    ("plain", none, entries),
-  ])
-}
-
 test "a chart shows the higher priority winning where there was a trade" with scenarios {
-  fighter = ranked_fighter([("jab", "0", quick), ("kick", "1", slow)])
+  fighter = fighter_json(short_stance, [
+    move_json("jab", quick, priority: "0"),
+    move_json("kick", slow, priority: "1"),
+  ])
   done = strike("chart f.json jab kick", [("f.json", fighter)])
   expect done == CommandResult {
     stdout: """
@@ -653,8 +597,8 @@ test "a chart shows the higher priority winning where there was a trade" with sc
 }
 
 test "priorities are compared across files" with scenarios {
-  fighter = ranked_fighter([("jab", "100", quick)])
-  opponent = ranked_fighter([("kick", "99", slow)])
+  fighter = fighter_json(short_stance, [move_json("jab", quick, priority: "100")])
+  opponent = fighter_json(short_stance, [move_json("kick", slow, priority: "99")])
   done = strike("chart f.json --against g.json", [("f.json", fighter), ("g.json", opponent)])
   expect done == CommandResult {
     stdout: """
@@ -675,7 +619,10 @@ test "priorities are compared across files" with scenarios {
 }
 
 test "between equal priorities, the move that started first wins" with scenarios {
-  fighter = ranked_fighter([("jab", "5", quick), ("kick", "5", slow)])
+  fighter = fighter_json(short_stance, [
+    move_json("jab", quick, priority: "5"),
+    move_json("kick", slow, priority: "5"),
+  ])
   done = strike("chart f.json kick jab", [("f.json", fighter)])
   expect done == CommandResult {
     stdout: """
@@ -696,7 +643,8 @@ test "between equal priorities, the move that started first wins" with scenarios
 }
 
 test "a move with no priority still trades with one that has one" with scenarios {
-  fighter = ranked_fighter([("jab", none, quick), ("kick", "9", slow)])
+  fighter =
+    fighter_json(short_stance, [move_json("jab", quick), move_json("kick", slow, priority: "9")])
   done = strike("chart f.json jab kick", [("f.json", fighter)])
   expect done == CommandResult {
     stdout: """
@@ -719,8 +667,11 @@ test "a move with no priority still trades with one that has one" with scenarios
 }
 
 test "a win by priority is an answer" with scenarios {
-  fighter = ranked_fighter([("kick", "2", slow), ("knee", "7", slow)])
-  opponent = ranked_replies(quick)
+  fighter = fighter_json(short_stance, [
+    move_json("kick", slow, priority: "2"),
+    move_json("knee", slow, priority: "7"),
+  ])
+  opponent = fighter_json(short_stance, at_each_priority(quick))
   done = strike("answers f.json --against g.json --reaction 2", [
     ("f.json", fighter),
     ("g.json", opponent),
@@ -742,13 +693,14 @@ test "a win by priority is an answer" with scenarios {
 }
 
 test "a win by priority punishes" with scenarios {
-  swing = `{"repeat": 2}, {"hit": [{"x": 0, "y": 0, "w": 10, "h": 5}], "stun": 1}`
-  fighter = ranked_fighter([("swing", "2", swing)])
-  opponent = ranked_replies(
-    `{}, {"hit": [{"x": 0, "y": 0, "w": 25, "h": 5}], `
-      + `"hurt": [{"x": -5, "y": 0, "w": 10, "h": 10}, {"x": 0, "y": 0, "w": 12, "h": 5}]}`
-  )
-
+  swing: List<Text> = [`{"repeat": 2}`, `{"hit": [{"x": 0, "y": 0, "w": 10, "h": 5}], "stun": 1}`]
+  fighter = fighter_json(short_stance, [move_json("swing", swing, priority: "2")])
+  reply: List<Text> = [
+    `{}`,
+    `{"hit": [{"x": 0, "y": 0, "w": 25, "h": 5}], `
+      + `"hurt": [{"x": -5, "y": 0, "w": 10, "h": 10}, {"x": 0, "y": 0, "w": 12, "h": 5}]}`,
+  ]
+  opponent = fighter_json(short_stance, at_each_priority(reply))
   done = strike("punish f.json --against g.json --reaction 1", [
     ("f.json", fighter),
     ("g.json", opponent),
@@ -772,13 +724,15 @@ test "a win by priority punishes" with scenarios {
 
 test "a priority that's too high or null is a mistake in the file" with scenarios {
   (command, priority) = each(("reach", "101"), ("chart", "null"))
-  done = strike("{command} f.json", [("f.json", ranked_fighter([("jab", priority, quick)]))])
+  fighter = fighter_json(short_stance, [move_json("jab", quick, priority)])
+  done = strike("{command} f.json", [("f.json", fighter)])
   expect (done.exit_code, done.stdout) == (1, "")
   expect done.stderr.contains("priority")
 }
 
 test "a chart keeps the trade between equal priorities that start together" with scenarios {
-  done = strike("chart f.json", [("f.json", ranked_fighter([("jab", "5", quick)]))])
+  fighter = fighter_json(short_stance, [move_json("jab", quick, priority: "5")])
+  done = strike("chart f.json", [("f.json", fighter)])
   expect cells(done.stdout).last_items(3) == [
     ["-1 or less", "-", "-", "0-14", "15+"],
     ["0", "-", "0-14", "-", "15+"],
@@ -786,19 +740,15 @@ test "a chart keeps the trade between equal priorities that start together" with
   ]
 }
 
-// A fighter with the example's stance and these moves, each of which is a name and its entries.
-fn broad_fighter(moves: [(Str, Text)]) -> Text {
-  written =
-    moves.map(((name, entries)) => "\{\"name\": {json.quote(name)}, \"frames\": [{entries}]}")
-  `{"stance": [{"x": -15, "y": 0, "w": 30, "h": 90}], "moves": [` + written.join(", ") + "]}"
-}
-
-const fist = `"hit": [{"x": 0, "y": 50, "w": 55, "h": 10}]`
-const jab = `{"repeat": 3}, {` + fist + `}, {"repeat": 6}`
-
 test "the opponent turns around to punish a move that ends behind them" with scenarios {
-  dash = `{` + fist + `, "stun": 5}, {"repeat": 4, "forward": 25}, {"repeat": 30}`
-  files = [("f.json", broad_fighter([("dash", dash)])), ("g.json", broad_fighter([("jab", jab)]))]
+  dash: List<Text> = [
+    `{"hit": [{"x": 0, "y": 50, "w": 55, "h": 10}], "stun": 5}`,
+    `{"repeat": 4, "forward": 25}`,
+    `{"repeat": 30}`,
+  ]
+  fighter = fighter_json(broad_stance, [move_json("dash", dash)])
+  opponent = fighter_json(broad_stance, [move_json("jab", jab)])
+  files = [("f.json", fighter), ("g.json", opponent)]
   expect strike("punish f.json --against g.json", files) == CommandResult {
     stdout: """
       Advantage is how many frames sooner the attacker is free.
@@ -823,11 +773,14 @@ test "the example lunge is punished where it passes the opponent" with scenarios
 
 // From 40 on, the push leaves the opponent level with the attacker or beyond, so they don't turn.
 test "turning can take a punish away, and level isn't past" with scenarios {
-  vault = `{`
-    + fist
-    + `, "stun": 1, "push": 10}, {"forward": 50, "invulnerable": true}, `
-    + `{"repeat": 8, "hurt": [{"x": -40, "y": 0, "w": 10, "h": 90}]}`
-  files = [("f.json", broad_fighter([("vault", vault)])), ("g.json", broad_fighter([("jab", jab)]))]
+  vault: List<Text> = [
+    `{"hit": [{"x": 0, "y": 50, "w": 55, "h": 10}], "stun": 1, "push": 10}`,
+    `{"forward": 50, "invulnerable": true}`,
+    `{"repeat": 8, "hurt": [{"x": -40, "y": 0, "w": 10, "h": 90}]}`,
+  ]
+  fighter = fighter_json(broad_stance, [move_json("vault", vault)])
+  opponent = fighter_json(broad_stance, [move_json("jab", jab)])
+  files = [("f.json", fighter), ("g.json", opponent)]
   expect strike("punish f.json --against g.json", files) == CommandResult {
     stdout: """
       Advantage is how many frames sooner the attacker is free.
@@ -848,12 +801,16 @@ test "turning can take a punish away, and level isn't past" with scenarios {
 }
 
 test "a reply keeps the facing that it starts with" with scenarios {
-  roll =
-    `{"repeat": 3, "invulnerable": true}, {"forward": 100, "invulnerable": true}, {"repeat": 6}`
-  medium = `{"repeat": 6}, {` + fist + `}, {"repeat": 6}`
-  heavy = `{"repeat": 7}, {` + fist + `}, {"repeat": 6}`
-  replies = [("medium", medium), ("heavy", heavy)]
-  files = [("f.json", broad_fighter([("roll", roll)])), ("g.json", broad_fighter(replies))]
+  roll: List<Text> = [
+    `{"repeat": 3, "invulnerable": true}`,
+    `{"forward": 100, "invulnerable": true}`,
+    `{"repeat": 6}`,
+  ]
+  medium: List<Text> = [`{"repeat": 6}`, fist, `{"repeat": 6}`]
+  heavy: List<Text> = [`{"repeat": 7}`, fist, `{"repeat": 6}`]
+  fighter = fighter_json(broad_stance, [move_json("roll", roll)])
+  opponent = fighter_json(broad_stance, [move_json("medium", medium), move_json("heavy", heavy)])
+  files = [("f.json", fighter), ("g.json", opponent)]
   expect strike("punish f.json --reaction 1 --against g.json", files) == CommandResult {
     stdout: """
       Advantage is how many frames sooner the attacker is free.
@@ -872,8 +829,10 @@ test "a reply keeps the facing that it starts with" with scenarios {
 }
 
 test "a reply that dodges, and lands long after the move is over, isn't an answer" with scenarios {
-  late = `{"repeat": 5, "invulnerable": true}, {"repeat": 120}, {` + fist + `}`
-  files = [("f.json", broad_fighter([("jab", jab)])), ("g.json", broad_fighter([("slow", late)]))]
+  late: List<Text> = [`{"repeat": 5, "invulnerable": true}`, `{"repeat": 120}`, fist]
+  fighter = fighter_json(broad_stance, [move_json("jab", jab)])
+  opponent = fighter_json(broad_stance, [move_json("slow", late)])
+  files = [("f.json", fighter), ("g.json", opponent)]
   expect strike("answers f.json --against g.json", files) == CommandResult {
     stdout: """
       An answer starts with a delay of 0 or more, and wins inside the move's reach.
@@ -891,10 +850,11 @@ test "a reply that dodges, and lands long after the move is over, isn't an answe
 }
 
 test "an answer may land on the move's last frame, but not on the next" with scenarios {
-  counter = `{"repeat": 5, "invulnerable": true}, {"repeat": 3}, {` + fist + `}`
-  late = `{"repeat": 5, "invulnerable": true}, {"repeat": 5}, {` + fist + `}`
-  replies = [("counter", counter), ("late", late)]
-  files = [("f.json", broad_fighter([("jab", jab)])), ("g.json", broad_fighter(replies))]
+  counter: List<Text> = [`{"repeat": 5, "invulnerable": true}`, `{"repeat": 3}`, fist]
+  late: List<Text> = [`{"repeat": 5, "invulnerable": true}`, `{"repeat": 5}`, fist]
+  fighter = fighter_json(broad_stance, [move_json("jab", jab)])
+  opponent = fighter_json(broad_stance, [move_json("counter", counter), move_json("late", late)])
+  files = [("f.json", fighter), ("g.json", opponent)]
   expect strike("answers f.json --against g.json", files) == CommandResult {
     stdout: """
       An answer starts with a delay of 0 or more, and wins inside the move's reach.
@@ -910,14 +870,13 @@ test "an answer may land on the move's last frame, but not on the next" with sce
 }
 
 test "answers names the moves that strike but have no reach" with scenarios {
-  fighter = broad_fighter([
-    (
-      "anti-air",
+  fighter = fighter_json(broad_stance, [
+    move_json("anti-air", [
       `{"repeat": 20, "invulnerable": true, "hit": [{"x": 0, "y": 95, "w": 55, "h": 10}]}`,
-    ),
-    ("backstep", `{"repeat": 5, "forward": -6}`),
-    ("jab", jab),
-    ("up, up", `{"hit": [{"x": 0, "y": 120, "w": 20, "h": 10}]}`),
+    ]),
+    move_json("backstep", [`{"repeat": 5, "forward": -6}`]),
+    move_json("jab", jab),
+    move_json("up, up", [`{"hit": [{"x": 0, "y": 120, "w": 20, "h": 10}]}`]),
   ])
 
   expect strike("answers f.json", [("f.json", fighter)]) == CommandResult {
@@ -940,8 +899,9 @@ test "answers names the moves that strike but have no reach" with scenarios {
 }
 
 test "a roster doesn't pass unjudged against an empty stance" with scenarios {
-  ghost = `{"stance": [], "moves": [{"name": "jab", "frames": [` + jab + "]}]}"
-  files = [("f.json", broad_fighter([("jab", jab)])), ("g.json", ghost)]
+  fighter = fighter_json(broad_stance, [move_json("jab", jab)])
+  ghost = fighter_json(empty_stance, [move_json("jab", jab)])
+  files = [("f.json", fighter), ("g.json", ghost)]
   expect strike("answers f.json --against g.json", files) == CommandResult {
     stdout: """
       An answer starts with a delay of 0 or more, and wins inside the move's reach.
@@ -956,12 +916,12 @@ test "a roster doesn't pass unjudged against an empty stance" with scenarios {
 }
 
 test "a reply named with a minus sign or an en dash is quoted" with scenarios {
-  poke = `{"repeat": 2}, {"hit": [{"x": 0, "y": 50, "w": 20, "h": 10}]}`
-  fighter = broad_fighter([
-    ("kick", `{` + fist + `}, {"repeat": 12}`),
-    ("\u{2212}", poke),
-    ("\u{2013}", `{"repeat": 2}, {"hit": [{"x": 0, "y": 50, "w": 30, "h": 10}]}`),
-    ("a\u{2013}b", poke),
+  poke: List<Text> = [`{"repeat": 2}`, `{"hit": [{"x": 0, "y": 50, "w": 20, "h": 10}]}`]
+  fighter = fighter_json(broad_stance, [
+    move_json("kick", [fist, `{"repeat": 12}`]),
+    move_json("\u{2212}", poke),
+    move_json("\u{2013}", [`{"repeat": 2}`, `{"hit": [{"x": 0, "y": 50, "w": 30, "h": 10}]}`]),
+    move_json("a\u{2013}b", poke),
   ])
 
   expect strike("punish f.json kick", [("f.json", fighter)]) == CommandResult {
@@ -994,8 +954,8 @@ const dashes: List<Text> = [
 
 // The cell under "punished by", where all these replies punish.
 fn punishers_cell(replies: [Text]) -> Text {
-  fighter = broad_fighter([("wait", `{"repeat": 9}`)])
-  opponent = broad_fighter(replies.map(name => (name[..], jab)))
+  fighter = fighter_json(broad_stance, [move_json("wait", [`{"repeat": 9}`])])
+  opponent = fighter_json(broad_stance, replies.map(name => move_json(name, jab)))
   done = strike("punish f.json --against g.json", [("f.json", fighter), ("g.json", opponent)])
   cells(done.stdout)[3][2]
 }

@@ -1,4 +1,5 @@
 // Small fighters' files for the tests, and what README.md says that each one means.
+import ./sample_json { array, fighter_json, move_json, object }
 import ./samples { Level, Step, TinyFrame, TinyMove, TinyPush, TinyRect }
 
 pub type Boxes = (TinyRect?, TinyRect?)
@@ -31,12 +32,6 @@ pub data TinyFile { stance: TinyRect, roster: TinyRoster }
 // These aren't in alphabetical order, so a test notices if the file's order is lost.
 pub const names: List<Text> = ["jab", "kick", "chop"]
 
-fn object(keys: [(Str, Text?)]) -> Text {
-  "\{" + keys.filter_map(((key, value)) => value.map(it => "\"{key}\": {it}")).join(", ") + "}"
-}
-
-fn array(items: [Text]) -> Text { "[" + items.join(", ") + "]" }
-
 fn boxes_text(boxes: Boxes) -> Text {
   array([boxes.0, boxes.1].filter_map(box => box.map(it => {
     object([("x", "{it.x}"), ("y", "{it.y}"), ("w", "{it.w}"), ("h", "{it.h}")])
@@ -57,13 +52,12 @@ fn TinyEntry.text(self) -> Text {
 }
 
 pub fn TinyFile.text(self) -> Text {
-  moves = List.filled_by(@roster.size, at => object([
-    ("name", "\"{names[at]}\""),
-    ("priority", @roster[at].priority.map(it => "{it}")),
-    ("frames", array(@roster[at].entries.map(entry => entry.text()))),
-  ]))
+  moves = List.filled_by(@roster.size, at => {
+    move = @roster[at]
+    move_json(names[at], move.entries.map(entry => entry.text()), move.priority.map(it => "{it}"))
+  })
 
-  object([("stance", boxes_text((@stance, none))), ("moves", array(moves))])
+  fighter_json(boxes_text((@stance, none)), moves)
 }
 
 pub fn TinyFile.moves(self) -> List<TinyMove> {
