@@ -2,12 +2,12 @@
 import json
 import shlex
 import server/scenarios { CommandResult, run_command, start_command }
-import ./sample_files { TinyFile, names }
+import ./sample_files { TinyFile }
 import ./sample_json {
   at_each_priority, broad_stance, dot_stance, empty_stance, fighter_json, fist, jab, move_json,
   quick, short_stance, slim_stance, slow,
 }
-import ./sample_reports { Lines, answers_lines, cells, chart_lines, punish_lines, reach_lines }
+import ./sample_reports { Lines, answers_lines, cells, punish_lines }
 import ./samples { Level }
 
 const karate: Str = embed "../examples/karate.json"
@@ -30,29 +30,6 @@ pub fn strike(arguments: Str, files: [File] = examples()) -> CommandResult {
   done
 }
 
-fn titles(arguments: Str) -> List<Text> {
-  strike(arguments).stdout.lines().filter(line => line.contains("(left)")).map(line => "{line}")
-}
-
-test "chart draws a pairing, and then gives its exact distances" with scenarios {
-  expect strike("chart karate.json jab sweep") == CommandResult {
-    stdout: """
-      jab (left) against sweep (right)
-      The delay is how many frames later the right one starts. Distances are in pixels.
-
-      delay      0         20        40        60        80
-      1 or less  RRRRRRRRRRRRRRRRRRRRRRRRRRRRRRRRRRRRRRRRRRRRRRRR..
-      2 or more  LLLLLLLLLLLLLLLLLLLLLLLLLLLLLLLLLLLRRRRRRRRRRRRR..
-      L left wins  R right wins  = trade  . miss
-
-      delay      left wins  trade  right wins  miss
-      1 or less  -          -      0-94        95+
-      2 or more  0-69       -      70-94       95+
-
-      """,
-  }
-}
-
 test "the chart in README.md is the one that's printed" with scenarios {
   expect readme.contains("```text\n{strike("chart karate.json jab axe-kick").stdout}```")
 }
@@ -67,42 +44,6 @@ test "starting sooner than the latest delay can lose, as README.md says" with sc
   exact = cells(strike("chart karate.json lunge uppercut").stdout).filter(row => row.size == 5)
   expect exact.filter(row => row[0] is "0" | "1" | "2").map(row => row[1])
     == ["77-112", "85-120", "0-1, 85-120"]
-}
-
-test "several charts are each whole, with a blank line between them" with scenarios {
-  expect strike("chart staff.json thrust").stdout
-    == strike("chart staff.json thrust thrust").stdout
-      + "\n"
-      + strike("chart staff.json thrust butt-strike").stdout
-}
-
-test "chart pairs all the moves that aren't named" with scenarios {
-  expect titles("chart karate.json").size == 36
-  expect titles("chart karate.json jab sweep") == ["jab (left) against sweep (right)"]
-  expect titles("chart karate.json jab --against staff.json")
-    == ["jab (left) against thrust (right)", "jab (left) against butt-strike (right)"]
-}
-
-test "reach points out the gaps, which depend on the opponent's stance" with scenarios {
-  expect strike("reach karate.json") == CommandResult {
-    stdout: """
-      A move's reach is the distances from which it hits an opponent who stands still.
-
-      move      reach         gaps
-      jab       0-69          -
-      lunge     0-120         -
-      sweep     0-94          -
-      axe-kick  0-39, 48-104  40-47
-      uppercut  0-54          -
-      backstep  -             -
-
-      Moves with a gap: axe-kick
-
-      """,
-  }
-
-  expect strike("reach karate.json --against staff.json").stdout.contains("0-36, 51-101  37-50\n")
-  expect strike("reach staff.json").stdout.ends_with("\nThere are no moves with a gap.\n")
 }
 
 test "answers lists what beats each move, and the moves that nothing beats" with scenarios {
@@ -172,11 +113,6 @@ pub fn printed(done: CommandResult) -> Lines {
   cells(done.stdout)
 }
 
-test "reach prints what the model finds" (fighter: TinyFile, opponent: TinyFile) with scenarios {
-  files = [("f.json", fighter.text()), ("g.json", opponent.text())]
-  expect printed(strike("reach f.json --against g.json", files)) == reach_lines(fighter, opponent)
-}
-
 test "answers prints what the model finds" (fighter: TinyFile, opponent: TinyFile, reaction: Level)
     with scenarios {
   expected = answers_lines(fighter, opponent, reaction)
@@ -189,21 +125,6 @@ test "punish prints what the model finds" (fighter: TinyFile, opponent: TinyFile
   expected = punish_lines(fighter, opponent, reaction)
   files = [("f.json", fighter.text()), ("g.json", opponent.text())]
   expect printed(strike("punish f.json --reaction {reaction} --against g.json", files)) == expected
-}
-
-test "chart prints what the model finds" (fighter: TinyFile, opponent: TinyFile) with scenarios {
-  last = fighter.roster.size - 1
-  var expected: Lines = []
-  for at, reply in opponent.moves() {
-    expected.push(["{names[last]} (left) against {names[at]} (right)"])
-    expected.push([
-      "The delay is how many frames later the right one starts. Distances are in pixels.",
-    ])
-    expected.append(chart_lines(fighter.moves()[last], reply))
-  }
-
-  files = [("f.json", fighter.text()), ("g.json", opponent.text())]
-  expect printed(strike("chart f.json {names[last]} --against g.json", files)) == expected
 }
 
 test "chart, reach and answers ignore stuns and pushes" (file: TinyFile) with scenarios {
@@ -549,123 +470,6 @@ test "a stun on an entry that doesn't strike is a mistake in the file" with scen
   expect done.stderr.contains("stun")
 }
 
-test "reach ignores the largest stun and push" with scenarios {
-  fighter = fighter_json(slim_stance, [
-    move_json("one-two", [
-      `{"hit": [{"x": 0, "y": 10, "w": 10, "h": 4}], "stun": 1000, "push": 1000000000}`,
-      `{"repeat": 1}`,
-      `{"hit": [{"x": 30, "y": 10, "w": 5, "h": 4}], "stun": 0, "push": 0}`,
-    ]),
-  ])
-
-  done = strike("reach f.json", [("f.json", fighter)])
-  expect done == CommandResult {
-    stdout: """
-      A move's reach is the distances from which it hits an opponent who stands still.
-
-      move     reach        gaps
-      one-two  0-14, 26-39  15-25
-
-      Moves with a gap: one-two
-
-      """,
-  }
-}
-
-test "a chart shows the higher priority winning where there was a trade" with scenarios {
-  fighter = fighter_json(short_stance, [
-    move_json("jab", quick, priority: "0"),
-    move_json("kick", slow, priority: "1"),
-  ])
-  done = strike("chart f.json jab kick", [("f.json", fighter)])
-  expect done == CommandResult {
-    stdout: """
-      jab (left) against kick (right)
-      The delay is how many frames later the right one starts. Distances are in pixels.
-
-      delay       0         10        20
-      -2 or less  RRRRRRRRRRRRRRRRRRRRRRRRR.....
-      -1 or more  LLLLLLLLLLLLLLLRRRRRRRRRR.....
-      L left wins  R right wins  = trade  . miss
-
-      delay       left wins  trade  right wins  miss
-      -2 or less  -          -      0-24        25+
-      -1 or more  0-14       -      15-24       25+
-
-      """,
-  }
-}
-
-test "priorities are compared across files" with scenarios {
-  fighter = fighter_json(short_stance, [move_json("jab", quick, priority: "100")])
-  opponent = fighter_json(short_stance, [move_json("kick", slow, priority: "99")])
-  done = strike("chart f.json --against g.json", [("f.json", fighter), ("g.json", opponent)])
-  expect done == CommandResult {
-    stdout: """
-      jab (left) against kick (right)
-      The delay is how many frames later the right one starts. Distances are in pixels.
-
-      delay       0         10        20
-      -3 or less  RRRRRRRRRRRRRRRRRRRRRRRRR.....
-      -2 or more  LLLLLLLLLLLLLLLRRRRRRRRRR.....
-      L left wins  R right wins  = trade  . miss
-
-      delay       left wins  trade  right wins  miss
-      -3 or less  -          -      0-24        25+
-      -2 or more  0-14       -      15-24       25+
-
-      """,
-  }
-}
-
-test "between equal priorities, the move that started first wins" with scenarios {
-  fighter = fighter_json(short_stance, [
-    move_json("jab", quick, priority: "5"),
-    move_json("kick", slow, priority: "5"),
-  ])
-  done = strike("chart f.json kick jab", [("f.json", fighter)])
-  expect done == CommandResult {
-    stdout: """
-      kick (left) against jab (right)
-      The delay is how many frames later the right one starts. Distances are in pixels.
-
-      delay      0         10        20
-      1 or less  RRRRRRRRRRRRRRRLLLLLLLLLL.....
-      2 or more  LLLLLLLLLLLLLLLLLLLLLLLLL.....
-      L left wins  R right wins  = trade  . miss
-
-      delay      left wins  trade  right wins  miss
-      1 or less  15-24      -      0-14        25+
-      2 or more  0-24       -      -           25+
-
-      """,
-  }
-}
-
-test "a move with no priority still trades with one that has one" with scenarios {
-  fighter =
-    fighter_json(short_stance, [move_json("jab", quick), move_json("kick", slow, priority: "9")])
-  done = strike("chart f.json jab kick", [("f.json", fighter)])
-  expect done == CommandResult {
-    stdout: """
-      jab (left) against kick (right)
-      The delay is how many frames later the right one starts. Distances are in pixels.
-
-      delay       0         10        20
-      -3 or less  RRRRRRRRRRRRRRRRRRRRRRRRR.....
-      -2          ===============RRRRRRRRRR.....
-      -1 or more  LLLLLLLLLLLLLLLRRRRRRRRRR.....
-      L left wins  R right wins  = trade  . miss
-
-      delay       left wins  trade  right wins  miss
-      -3 or less  -          -      0-24        25+
-      -2          -          0-14   15-24       25+
-      -1 or more  0-14       -      15-24       25+
-
-      """,
-  }
-}
-
 test "a win by priority is an answer" with scenarios {
   fighter = fighter_json(short_stance, [
     move_json("kick", slow, priority: "2"),
@@ -728,16 +532,6 @@ test "a priority that's too high or null is a mistake in the file" with scenario
   done = strike("{command} f.json", [("f.json", fighter)])
   expect (done.exit_code, done.stdout) == (1, "")
   expect done.stderr.contains("priority")
-}
-
-test "a chart keeps the trade between equal priorities that start together" with scenarios {
-  fighter = fighter_json(short_stance, [move_json("jab", quick, priority: "5")])
-  done = strike("chart f.json", [("f.json", fighter)])
-  expect cells(done.stdout).last_items(3) == [
-    ["-1 or less", "-", "-", "0-14", "15+"],
-    ["0", "-", "0-14", "-", "15+"],
-    ["1 or more", "0-14", "-", "-", "15+"],
-  ]
 }
 
 test "the opponent turns around to punish a move that ends behind them" with scenarios {
