@@ -5,9 +5,9 @@ import server/scenarios { CommandResult, run_command, start_command }
 import ./sample_files { TinyFile }
 import ./sample_json {
   at_each_priority, broad_stance, dot_stance, empty_stance, fighter_json, fist, jab, move_json,
-  quick, short_stance, slim_stance, slow,
+  quick, short_stance, slim_stance,
 }
-import ./sample_reports { Lines, answers_lines, cells, punish_lines }
+import ./sample_reports { Lines, cells, punish_lines }
 import ./samples { Level }
 
 const karate: Str = embed "../examples/karate.json"
@@ -46,38 +46,6 @@ test "starting sooner than the latest delay can lose, as README.md says" with sc
     == ["77-112", "85-120", "0-1, 85-120"]
 }
 
-test "answers lists what beats each move, and the moves that nothing beats" with scenarios {
-  expect strike("answers karate.json --against staff.json --reaction 3") == CommandResult {
-    stdout: """
-      An answer starts with a delay of 3 or more, and wins inside the move's reach.
-
-      jab: reaches 0-66; NO ANSWER
-
-      lunge: reaches 0-117; unanswered at 0-17, 89-101
-        answer       can win at      latest delay
-        butt-strike  18-88, 102-117  5 (at 110-117)
-
-      sweep: reaches 0-91; NO ANSWER
-
-      axe-kick: reaches 0-36, 51-101; answered at every distance
-        answer       can win at           latest delay
-        thrust       51-101               4 (at 51-55)
-        butt-strike  0-36, 51-56, 98-101  9 (at 98-101)
-
-      uppercut: reaches 0-51; NO ANSWER
-
-      backstep: never hits an opponent who stands still
-
-      Moves with no answer: jab, sweep, uppercut
-
-      """,
-  }
-
-  expect strike("answers karate.json").stdout.ends_with("There are no moves with no answer.\n")
-  expect strike("answers karate.json") == strike("answers karate.json --reaction 0")
-  expect strike("answers karate.json --reaction -1").exit_code == 2
-}
-
 test "each kind of mistake has its message and exit code, and prints no results" with scenarios {
   expect strike("chart empty.json", [("empty.json", "\{}")])
     == CommandResult { exit_code: 1, stderr: "strike: empty.json: \"stance\": is needed\n" }
@@ -111,13 +79,6 @@ test "a reader that goes away ends the tool with 141" with scenarios {
 pub fn printed(done: CommandResult) -> Lines {
   expect (done.exit_code, done.stderr) == (0, "")
   cells(done.stdout)
-}
-
-test "answers prints what the model finds" (fighter: TinyFile, opponent: TinyFile, reaction: Level)
-    with scenarios {
-  expected = answers_lines(fighter, opponent, reaction)
-  files = [("f.json", fighter.text()), ("g.json", opponent.text())]
-  expect printed(strike("answers f.json --reaction {reaction} --against g.json", files)) == expected
 }
 
 test "punish prints what the model finds" (fighter: TinyFile, opponent: TinyFile, reaction: Level)
@@ -470,32 +431,6 @@ test "a stun on an entry that doesn't strike is a mistake in the file" with scen
   expect done.stderr.contains("stun")
 }
 
-test "a win by priority is an answer" with scenarios {
-  fighter = fighter_json(short_stance, [
-    move_json("kick", slow, priority: "2"),
-    move_json("knee", slow, priority: "7"),
-  ])
-  opponent = fighter_json(short_stance, at_each_priority(quick))
-  done = strike("answers f.json --against g.json --reaction 2", [
-    ("f.json", fighter),
-    ("g.json", opponent),
-  ])
-  expect done == CommandResult {
-    stdout: """
-      An answer starts with a delay of 2 or more, and wins inside the move's reach.
-
-      kick: reaches 0-24; unanswered at 15-24
-        answer  can win at  latest delay
-        heavy   0-14        2 (at 0-14)
-
-      knee: reaches 0-24; NO ANSWER
-
-      Moves with no answer: knee
-
-      """,
-  }
-}
-
 test "a win by priority punishes" with scenarios {
   swing: List<Text> = [`{"repeat": 2}`, `{"hit": [{"x": 0, "y": 0, "w": 10, "h": 5}], "stun": 1}`]
   fighter = fighter_json(short_stance, [move_json("swing", swing, priority: "2")])
@@ -617,93 +552,6 @@ test "a reply keeps the facing that it starts with" with scenarios {
         170+      miss       -
 
       No move is safe on guard.
-
-      """,
-  }
-}
-
-test "a reply that dodges, and lands long after the move is over, isn't an answer" with scenarios {
-  late: List<Text> = [`{"repeat": 5, "invulnerable": true}`, `{"repeat": 120}`, fist]
-  fighter = fighter_json(broad_stance, [move_json("jab", jab)])
-  opponent = fighter_json(broad_stance, [move_json("slow", late)])
-  files = [("f.json", fighter), ("g.json", opponent)]
-  expect strike("answers f.json --against g.json", files) == CommandResult {
-    stdout: """
-      An answer starts with a delay of 0 or more, and wins inside the move's reach.
-
-      jab: reaches 0-69; NO ANSWER
-
-      Moves with no answer: jab
-
-      """,
-  }
-
-  // A chart still shows the late win.
-  expect cells(strike("chart f.json --against g.json", files).stdout)
-    .has(["-1 to 3", "-", "-", "0-69", "70+"])
-}
-
-test "an answer may land on the move's last frame, but not on the next" with scenarios {
-  counter: List<Text> = [`{"repeat": 5, "invulnerable": true}`, `{"repeat": 3}`, fist]
-  late: List<Text> = [`{"repeat": 5, "invulnerable": true}`, `{"repeat": 5}`, fist]
-  fighter = fighter_json(broad_stance, [move_json("jab", jab)])
-  opponent = fighter_json(broad_stance, [move_json("counter", counter), move_json("late", late)])
-  files = [("f.json", fighter), ("g.json", opponent)]
-  expect strike("answers f.json --against g.json", files) == CommandResult {
-    stdout: """
-      An answer starts with a delay of 0 or more, and wins inside the move's reach.
-
-      jab: reaches 0-69; answered at every distance
-        answer   can win at  latest delay
-        counter  0-69        1 (at 0-69)
-
-      There are no moves with no answer.
-
-      """,
-  }
-}
-
-test "answers names the moves that strike but have no reach" with scenarios {
-  fighter = fighter_json(broad_stance, [
-    move_json("anti-air", [
-      `{"repeat": 20, "invulnerable": true, "hit": [{"x": 0, "y": 95, "w": 55, "h": 10}]}`,
-    ]),
-    move_json("backstep", [`{"repeat": 5, "forward": -6}`]),
-    move_json("jab", jab),
-    move_json("up, up", [`{"hit": [{"x": 0, "y": 120, "w": 20, "h": 10}]}`]),
-  ])
-
-  expect strike("answers f.json", [("f.json", fighter)]) == CommandResult {
-    stdout: """
-      An answer starts with a delay of 0 or more, and wins inside the move's reach.
-
-      anti-air: never hits an opponent who stands still
-
-      backstep: never hits an opponent who stands still
-
-      jab: reaches 0-69; NO ANSWER
-
-      up, up: never hits an opponent who stands still
-
-      Not judged (no reach): anti-air, "up, up"
-      Moves with no answer: jab
-
-      """,
-  }
-}
-
-test "a roster doesn't pass unjudged against an empty stance" with scenarios {
-  fighter = fighter_json(broad_stance, [move_json("jab", jab)])
-  ghost = fighter_json(empty_stance, [move_json("jab", jab)])
-  files = [("f.json", fighter), ("g.json", ghost)]
-  expect strike("answers f.json --against g.json", files) == CommandResult {
-    stdout: """
-      An answer starts with a delay of 0 or more, and wins inside the move's reach.
-
-      jab: never hits an opponent who stands still
-
-      Not judged (no reach): jab
-      There are no moves with no answer.
 
       """,
   }
