@@ -144,6 +144,38 @@ test "answers names the moves that strike but have no reach" with scenarios {
   }
 }
 
+test "a move that isn't judged can still answer another" with scenarios {
+  fighter = fighter_json(broad_stance, [
+    move_json("dive", [
+      `{"up": 100}`,
+      `{"repeat": 3}`,
+      `{"up": -100, "hit": [{"x": 0, "y": 50, "w": 55, "h": 10}]}`,
+      `{"repeat": 4}`,
+    ]),
+    move_json("anti-air", [
+      `{}`,
+      `{"hit": [{"x": 0, "y": 120, "w": 30, "h": 10}]}`,
+      `{"repeat": 5}`,
+    ]),
+  ])
+  expect strike("answers f.json", [("f.json", fighter)]) == CommandResult {
+    stdout: """
+      An answer starts with a delay of 0 or more, and wins inside the move's reach.
+
+      dive: reaches 0-69; answered at every distance
+        answer    can win at  latest delay
+        dive      0-69        4 (at 0-69)
+        anti-air  0-44        2 (at 0-44)
+
+      anti-air: never hits an opponent who stands still
+
+      Not judged (no reach): anti-air
+      There are no moves with no answer.
+
+      """,
+  }
+}
+
 test "a roster doesn't pass unjudged against an empty stance" with scenarios {
   fighter = fighter_json(broad_stance, [move_json("jab", jab)])
   ghost = fighter_json(empty_stance, [move_json("jab", jab)])

@@ -2,7 +2,7 @@
 import server/scenarios { CommandResult }
 import ../main { printed, strike }
 import ../sample_files { TinyFile, names }
-import ../sample_json { fighter_json, move_json, quick, short_stance, slow }
+import ../sample_json { broad_stance, fighter_json, jab, move_json, quick, short_stance, slow }
 import ../sample_reports { Lines, cells, chart_lines }
 
 test "chart draws a pairing, and then gives its exact distances" with scenarios {
@@ -55,6 +55,49 @@ test "chart prints what the model finds" (fighter: TinyFile, opponent: TinyFile)
 
   files = [("f.json", fighter.text()), ("g.json", opponent.text())]
   expect printed(strike("chart f.json {names[last]} --against g.json", files)) == expected
+}
+
+test "a move that ends in the air lands at once" with scenarios {
+  fighter = fighter_json(broad_stance, [
+    move_json("hop", [`{"up": 100}`, `{"repeat": 2, "forward": 10}`]),
+    move_json("jab", jab),
+  ])
+  expect strike("chart f.json hop jab", [("f.json", fighter)]) == CommandResult {
+    stdout: """
+      hop (left) against jab (right)
+      The delay is how many frames later the right one starts. Distances are in pixels.
+
+      delay       0         20        40        60        80
+      -4 or less  RRRRRRRRRRRRRRRRRRRRRRRRRRRRRRRRRRR...............
+      -3 to -1    ..................................................
+      0 or more   ...RRRRRRRRRRRRRRRRRRRRRRRRRRRRRRRRRRRRRRRRRR.....
+      L left wins  R right wins  = trade  . miss
+
+      delay       left wins  trade  right wins  miss
+      -4 or less  -          -      0-69        70+
+      -3 to -1    -          -      -           0+
+      0 or more   -          -      6-89        0-5, 90+
+
+      """,
+  }
+}
+
+test "moves that never meet have one row, for any delay" with scenarios {
+  fighter = fighter_json(broad_stance, [move_json("backstep", [`{"repeat": 5, "forward": -6}`])])
+  expect strike("chart f.json", [("f.json", fighter)]) == CommandResult {
+    stdout: """
+      backstep (left) against backstep (right)
+      The delay is how many frames later the right one starts. Distances are in pixels.
+
+      delay  0
+      any    ..........
+      L left wins  R right wins  = trade  . miss
+
+      delay  left wins  trade  right wins  miss
+      any    -          -      -           0+
+
+      """,
+  }
 }
 
 test "a chart shows the higher priority winning where there was a trade" with scenarios {

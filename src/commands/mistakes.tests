@@ -1,7 +1,9 @@
 // The message and the exit code for a wrong file or argument.
 import server/scenarios { CommandResult }
 import ../main { examples, strike }
-import ../sample_json { fighter_json, move_json, quick, short_stance, slim_stance }
+import ../sample_json {
+  broad_stance, fighter_json, fist, jab, move_json, quick, short_stance, slim_stance,
+}
 
 test "each kind of mistake has its message and exit code, and prints no results" with scenarios {
   expect strike("chart empty.json", [("empty.json", "\{}")])
@@ -22,6 +24,16 @@ test "punish fails as the other commands do" with scenarios {
   files = examples() + [("empty.json", "\{}")]
   expect strike("punish {rest}", files) == strike("chart {rest}", files)
   expect strike(each("punish", "punish karate.json --reaction -1")).exit_code == 2
+}
+
+test "punish looks for the move in the fighter's file, and not the opponent's" with scenarios {
+  fighter = fighter_json(broad_stance, [move_json("jab", jab)])
+  opponent = fighter_json(broad_stance, [move_json("kick", [fist])])
+  files = [("f.json", fighter), ("g.json", opponent)]
+  expect strike("punish f.json kick --against g.json", files) == CommandResult {
+    exit_code: 2,
+    stderr: "strike: no move is named \"kick\". The moves are: jab\n",
+  }
 }
 
 test "a stun on an entry that doesn't strike is a mistake in the file" with scenarios {

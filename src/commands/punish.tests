@@ -126,6 +126,32 @@ test "pushes add up, and only the last stun counts" with scenarios {
   }
 }
 
+test "a move with a long pause between two guarded strikes is safe on guard" with scenarios {
+  fighter = fighter_json(broad_stance, [
+    move_json("pause", [
+      fist,
+      `{"repeat": 60}`,
+      `{"hit": [{"x": 0, "y": 50, "w": 55, "h": 10}], "stun": 5}`,
+      `{"repeat": 3}`,
+    ]),
+  ])
+  opponent = fighter_json(broad_stance, [move_json("jab", jab)])
+  files = [("f.json", fighter), ("g.json", opponent)]
+  expect strike("punish f.json --against g.json", files) == CommandResult {
+    stdout: """
+      Advantage is how many frames sooner the attacker is free.
+
+      pause
+        distance  advantage  punished by
+        0-69      +2         -
+        70+       miss       -
+
+      Safe on guard: pause
+
+      """,
+  }
+}
+
 test "a later strike that misses the guard still hits a reply" with scenarios {
   fighter = fighter_json(slim_stance, [
     move_json("feint", [
@@ -352,6 +378,78 @@ test "a reply keeps the facing that it starts with" with scenarios {
         170+      miss       -
 
       No move is safe on guard.
+
+      """,
+  }
+}
+
+test "a turned reply's step takes it toward the attacker" with scenarios {
+  fighter = fighter_json(broad_stance, [
+    move_json("roll", [`{"forward": 200, "invulnerable": true}`, `{"repeat": 5}`]),
+  ])
+  opponent = fighter_json(broad_stance, [
+    move_json("jab", jab),
+    move_json("step-jab", [`{"repeat": 3, "forward": 10}`, fist]),
+  ])
+  files = [("f.json", fighter), ("g.json", opponent)]
+  expect strike("punish f.json --against g.json", files) == CommandResult {
+    stdout: """
+      Advantage is how many frames sooner the attacker is free.
+
+      roll
+        distance  advantage  punished by
+        0-100     miss       -
+        101-130   miss       step-jab
+        131-184   miss       jab, step-jab
+        185-215   miss       jab
+        216-269   miss       jab, step-jab
+        270-299   miss       step-jab
+        300+      miss       -
+
+      No move is safe on guard.
+
+      """,
+  }
+}
+
+test "a turned reply needs the higher priority to go through a strike" with scenarios {
+  fighter = fighter_json(broad_stance, [
+    move_json(
+      "cross-up",
+      [
+        `{"forward": 100, "invulnerable": true}`,
+        `{"invulnerable": true}`,
+        `{"hit": [{"x": -40, "y": 50, "w": 40, "h": 10}]}`,
+      ],
+      priority: "2",
+    ),
+  ])
+  reply: List<Text> = [
+    `{"repeat": 2}`,
+    `{"hit": [{"x": 0, "y": 50, "w": 55, "h": 10}], `
+      + `"hurt": [{"x": -15, "y": 0, "w": 30, "h": 90}, {"x": 0, "y": 50, "w": 25, "h": 10}]}`,
+  ]
+  opponent = fighter_json(broad_stance, [
+    move_json("even", reply, priority: "2"),
+    move_json("heavy", reply, priority: "3"),
+    move_json("plain", reply),
+  ])
+  files = [("f.json", fighter), ("g.json", opponent)]
+  expect strike("punish f.json --against g.json", files) == CommandResult {
+    stdout: """
+      Advantage is how many frames sooner the attacker is free.
+
+      cross-up
+        distance  advantage  punished by
+        0-30      miss       -
+        31-35     miss       even, heavy, plain
+        36-45     miss       heavy
+        46-114    0          -
+        115-124   miss       heavy
+        125-169   miss       even, heavy, plain
+        170+      miss       -
+
+      Safe on guard: cross-up
 
       """,
   }
