@@ -1,7 +1,5 @@
 import ./moves { Frame }
-import ./samples { TinyMove, body, model, model_wins_in_time, out_of_reach, punch }
-
-fn fighter(replies: [Move]) -> Fighter { Fighter { stance: [body], moves: replies } }
+import ./samples { TinyMove, body, fighter, model, model_wins_in_time, out_of_reach, punch }
 
 test "a quicker move answers a slow one, but only as far as it reaches" {
   found = find(punch("kick", 5, 60), fighter([punch("jab", 2, 30)]), 0)

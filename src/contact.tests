@@ -1,4 +1,5 @@
-const body = Rect { x: -10, y: 0, w: 20, h: 80 }
+import ./samples { body }
+
 const standing = Pose { x: 0, y: 0, hit: [], hurt: [body] }
 const punching = Pose { ..standing, hit: [Rect { x: 20, y: 50, w: 30, h: 10 }] }
 

@@ -1,6 +1,8 @@
 import tasks
 import ./moves { Frame, Length, Pixels, Push, Rect, Stun }
-import ./samples { Level, TinyMove, body, model_advantage, model_punishes, out_of_reach, punch }
+import ./samples {
+  Level, TinyMove, body, fighter, model_advantage, model_punishes, out_of_reach, punch,
+}
 
 test "each distance has the cost that playing it pixel by pixel gives" (
   move: TinyMove,
@@ -81,7 +83,7 @@ test "strikes that the opponent has been pushed clear of are quick" {
 test "the opponent doesn't reply between two guarded strikes, however long the pause" {
   fist = Frame { hit: [Rect { x: 0, y: 50, w: 30, h: 10 }], hurt: [body] }
   move = Move("pause", [body], [fist] + List.filled(20, Frame { hurt: [body] }) + [fist])
-  found = rows(move, Fighter { stance: [body], moves: [punch("jab", 0, 30)] }, 0)
+  found = rows(move, fighter([punch("jab", 0, 30)]), 0)
   expect found[0]
     == Row { span: Span { from: 0, until: 40 }, cost: Cost { advantage: 0, punished_by: [false] } }
 }
@@ -95,7 +97,6 @@ test "a jab punishes a slow move that stops within its reach, on either side" (
   gap: WithinJab,
 ) {
   roll = [Frame { forward: distance + gap }] + List.filled(9, Frame { hurt: [body] })
-  found =
-    rows(Move("roll", [body], roll), Fighter { stance: [body], moves: [punch("jab", 3, 30)] }, 0)
+  found = rows(Move("roll", [body], roll), fighter([punch("jab", 3, 30)]), 0)
   expect piece_at(found, distance).cost.punished_by == [true]
 }

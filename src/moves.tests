@@ -1,4 +1,5 @@
-const body = Rect { x: -10, y: 0, w: 20, h: 80 }
+import ./samples { body }
+
 const fist = Rect { x: 10, y: 50, w: 30, h: 10 }
 
 test "movement adds up, and the fighter ends on the ground where it took them" {

@@ -5,8 +5,14 @@ const idle = Frame { hurt: [body] }
 const striking = Frame { hit: [Rect { x: 0, y: 50, w: 10, h: 10 }], hurt: [body] }
 
 // The distances from which a jab that reaches 0-39 wins, for each frame that it has to wait for.
-fn jab_openings(frames: [Frame], startup: Size) -> (List<Text>, List<Text>) {
-  found = Openings(Move("move", [body], frames), punch("jab", startup, 30))
+// `priorities` has the move's and then the jab's.
+fn jab_openings(
+  frames: [Frame],
+  startup: Size,
+  priorities: (Priority?, Priority?) = (none, none),
+) -> (List<Text>, List<Text>) {
+  found =
+    Openings(Move("move", [body], frames, priorities.0), punch("jab", startup, 30, priorities.1))
   (found.unguarded.map(set => set.text()), found.guarded.map(set => set.text()))
 }
 
@@ -22,24 +28,15 @@ test "a trade isn't a win, but a strike that was guarded can't trade" {
   expect jab_openings([striking, striking], 0) == (["20-39", "20-39", "-"], ["0-39", "0-39", "-"])
 }
 
-// The same, for a jab with this priority against a move whose priority is 5.
-fn ranked_openings(
-  frames: [Frame],
-  startup: Size,
-  priority: Priority?,
-) -> (List<Text>, List<Text>) {
-  found = Openings(Move("move", [body], frames, 5), punch("jab", startup, 30, priority))
-  (found.unguarded.map(set => set.text()), found.guarded.map(set => set.text()))
-}
-
 test "a reply with the higher priority goes through a strike, unless it's a frame late" {
-  expect ranked_openings([striking, striking], 0, 6).0 == ["0-39", "0-39", "-"]
-  expect ranked_openings([striking, striking], 1, 6).0 == ["20-39", "-", "-"]
+  expect jab_openings([striking, striking], 0, priorities: (5, 6)).0 == ["0-39", "0-39", "-"]
+  expect jab_openings([striking, striking], 1, priorities: (5, 6)).0 == ["20-39", "-", "-"]
 }
 
 test "any other reply wins where it would with no priorities, even through a guarded strike" {
   priority: Priority? = each(none, some(4), some(5))
-  expect ranked_openings([striking, striking], 0, priority) == jab_openings([striking, striking], 0)
+  expect jab_openings([striking, striking], 0, priorities: (5, priority))
+    == jab_openings([striking, striking], 0)
 }
 
 test "the strike after the guarded one still hits the reply" {

@@ -1,7 +1,10 @@
 // Moves for the tests, and a slow model that's written from the rules and shares no code with them.
+import ./fighters { Fighter }
 import ./moves { Frame, Move, Priority, Rect }
 
 pub const body = Rect { x: -10, y: 0, w: 20, h: 80 }
+
+pub fn fighter(moves: [Move]) -> Fighter { Fighter { stance: [body], moves } }
 
 // A move that waits for `startup` frames, and then strikes for one, out to `length` from its start.
 pub fn punch(name: Str, startup: Size, length: moves.Length, priority: Priority? = none) -> Move {

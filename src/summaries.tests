@@ -1,13 +1,11 @@
 import ./moves { Frame }
-import ./samples { body, punch }
+import ./samples { body, fighter, punch }
 
 // Strikes twice, and the second box starts `apart` pixels beyond the end of the first.
 fn double(name: Str, apart: samples.Step) -> Move {
   near = Rect { x: 0, y: 0, w: 5, h: 5 }
   Move(name, [body], [Frame { hit: [near] }, Frame { hit: [Rect { ..near, x: 24 + apart }] }])
 }
-
-fn fighter(moves: [Move]) -> Fighter { Fighter { stance: [body], moves } }
 
 test "the moves with a gap are listed in the file's order, even for a gap of one pixel" {
   moves = fighter([double("wide", 3), double("joined", 0), double("narrow", 1)])
