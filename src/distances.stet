@@ -25,6 +25,14 @@ pub fn Distances.new() -> Distances {
   Distances {}
 }
 
+// This distance, and every one that's farther.
+pub fn Distances.at_least(nearest: Distance) -> Distances {
+  require nearest < endless
+  claim every d: Int { result.has(d) == (nearest <= d < endless) }
+
+  Distances { spans: [Span { from: nearest, until: endless }] }
+}
+
 pub spec fn Distances.has(self, distance: Int) -> Bool {
   any span in @spans { span.from <= distance < span.until }
 }
@@ -129,7 +137,7 @@ pub fn Distances.difference(self, other: Distances) -> Distances {
 pub fn Distances.complement(self) -> Distances {
   claim every d in 0..endless { result.has(d) == not @has(d) }
 
-  Distances { spans: [Span { from: 0, until: endless }] }.difference(self)
+  Distances.at_least(0).difference(self)
 }
 
 // Returns the set with each of its distances this much farther.

@@ -37,6 +37,11 @@ test "a gap has members on both sides" {
   expect Distances().gaps().is_empty()
 }
 
+test "a set can start at any distance, and have no far end" {
+  expect Distances.at_least(0) == Distances().complement()
+  expect Distances.at_least(7).text() == "7+"
+}
+
 test "the complement runs from 0, and has no far end" {
   expect set_of([false, true, true, false, true]).complement().text() == "0, 3, 5+"
 }

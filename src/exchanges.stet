@@ -21,6 +21,20 @@ pub fn Exchange.new(left: Pose, right: Pose) -> Exchange {
   Exchange { by_left: strikes(left, right), by_right: strikes(right, left) }
 }
 
+// The distances from which the left fighter wins outright.
+pub fn Exchange.left_wins(self) -> Distances {
+  claim every d: Int { result.has(d) == (@outcome_at(d) == :left) }
+
+  @by_left.difference(@by_right)
+}
+
+// The distances from which the right fighter wins outright.
+pub fn Exchange.right_wins(self) -> Distances {
+  claim every d: Int { result.has(d) == (@outcome_at(d) == :right) }
+
+  @by_right.difference(@by_left)
+}
+
 // Gives this outcome to the distances from which both strike.
 pub fn Exchange.settled(take self, tie: Outcome) -> Exchange {
   proved require tie != :miss
@@ -29,8 +43,8 @@ pub fn Exchange.settled(take self, tie: Outcome) -> Exchange {
       == if (old self).outcome_at(d) == :trade { tie } else { (old self).outcome_at(d) }
   }
 
-  if tie == :left { @by_right = @by_right.difference(@by_left) }
-  if tie == :right { @by_left = @by_left.difference(@by_right) }
+  if tie == :left { @by_right = @right_wins() }
+  if tie == :right { @by_left = @left_wins() }
   self
 }
 

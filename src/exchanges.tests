@@ -13,6 +13,11 @@ test "both fighters can strike on one frame" {
   expect Exchange(punching(30), punching(50)).texts() == ("0-39", "0-59")
 }
 
+test "a fighter wins outright only where the other doesn't strike" {
+  both = join([Exchange(standing, punching(10)), Exchange(punching(50), punching(30))])
+  expect (both.left_wins().text(), both.right_wins().text()) == ("40-59", "0-19")
+}
+
 test "settling a tie changes only the distances from which both strike" {
   both = join([Exchange(standing, punching(10)), Exchange(punching(50), punching(30))])
   expect both.texts() == ("20-59", "0-39")

@@ -134,7 +134,7 @@ pub fn whereabouts(move: Move, target: Pose) -> List<Distances> {
   claim every frame in 0..move.poses.size { is_followed(result, move, target, frame) }
 
   var sets = List.filled(move.poses.size + 1, Distances())
-  sets[0] = Distances().complement()
+  sets[0] = Distances.at_least(0)
   for frame, pose in move.poses {
     invariant every done in 0..frame { is_followed(sets, move, target, done) }
 

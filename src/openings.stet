@@ -99,8 +99,7 @@ fn play_facing(move: Move, reply: Move, live: Size, start: Size, is_turned: Bool
     }
   }
 
-  first = exchanges.join(played).settled(tiebreak(move, reply, start))
-  first.by_right.difference(first.by_left)
+  exchanges.join(played).settled(tiebreak(move, reply, start)).right_wins()
 }
 
 // The reply turns at just the distances that the attacker has passed, so two plays cover them all.
@@ -112,7 +111,7 @@ fn play(move: Move, reply: Move, live: Size, start: Size) -> Distances {
   advance = move.poses[start].x
   if advance <= 0 { return unturned }
   turned = play_facing(move, reply, live, start, is_turned: true)
-  ahead = Distances().complement().shifted(advance)
+  ahead = Distances.at_least(advance)
   unturned.intersection(ahead).union(turned.difference(ahead))
 }
 

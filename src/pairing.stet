@@ -148,8 +148,8 @@ pub fn outcomes(left: Move, right: Move, delay: Delay) -> Outcomes {
 
   first = play(left, right, delay, end: max(left.poses.size, delay + right.poses.size))
   Outcomes {
-    left: first.by_left.difference(first.by_right),
-    right: first.by_right.difference(first.by_left),
+    left: first.left_wins(),
+    right: first.right_wins(),
     trade: first.by_left.intersection(first.by_right),
     miss: first.by_left.union(first.by_right).complement(),
   }
@@ -161,8 +161,7 @@ pub fn right_wins_in_time(left: Move, right: Move, delay: Delay) -> Distances {
     result.has(d) == gives_before(left, right, delay, d, :right, left.poses.size)
   }
 
-  first = play(left, right, delay, end: left.poses.size)
-  first.by_right.difference(first.by_left)
+  play(left, right, delay, end: left.poses.size).right_wins()
 }
 
 // The same outcome, once the fighters have changed sides.
