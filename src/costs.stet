@@ -181,11 +181,11 @@ fn Matchup.miss_rows(self) -> List<Row> {
 
 // The cost of being guarded on this frame. `after` has the rows from the end of this strike on.
 fn Matchup.guarded_cost(self, frame: Size, after: [Row], distance: Distance) -> Piece {
-  proved require frame < @move.poses.size, @lands(frame, distance), runs_to(after, endless)
+  proved require frame < @move.poses.size, @strikes_stance(frame, distance), runs_to(after, endless)
   claim result.until > distance
   claim every d in distance..result.until {
     end = end_of_strike(@move, frame)
-    if @lands(frame, d) and @is_right_at(after, end, d + @move.poses[frame].push) {
+    if @strikes_stance(frame, d) and @is_right_at(after, end, d + @move.poses[frame].push) {
       @is_cost_from(result.cost, frame, d)
     }
   }
@@ -202,7 +202,7 @@ fn Matchup.guarded_cost(self, frame: Size, after: [Row], distance: Distance) -> 
 fn Matchup.step_back(self, frame: Size, landed: Distances, next: [Row], after: [Row]) -> List<Row> {
   proved require frame < @move.poses.size, runs_to(next, endless), runs_to(after, endless)
   proved require every d in 0..endless {
-    if landed.has(d) { @lands(frame, d) }
+    if landed.has(d) { @strikes_stance(frame, d) }
   }
 
   claim runs_to(result, endless)

@@ -21,18 +21,18 @@ pub spec fn replier_on(move: Move, reply: Move, start: Int, distance: Int, frame
   Pose { ..reply.pose_on(frame - start), is_turned }
 }
 
-pub spec fn is_struck(move: Move, reply: Move, start: Int, distance: Int, frame: Int) -> Bool {
+pub spec fn move_strikes(move: Move, reply: Move, start: Int, distance: Int, frame: Int) -> Bool {
   left_strikes(move.pose_on(frame), replier_on(move, reply, start, distance, frame), distance)
 }
 
-pub spec fn lands(move: Move, reply: Move, start: Int, distance: Int, frame: Int) -> Bool {
+pub spec fn reply_strikes(move: Move, reply: Move, start: Int, distance: Int, frame: Int) -> Bool {
   right_strikes(move.pose_on(frame), replier_on(move, reply, start, distance, frame), distance)
 }
 
 // The reply is struck on this frame, and doesn't go through that strike by its priority.
 pub spec fn is_stopped(move: Move, reply: Move, start: Int, distance: Int, frame: Int) -> Bool {
-  is_struck(move, reply, start, distance, frame)
-    and not (lands(move, reply, start, distance, frame) and prevails(reply, move, -start))
+  move_strikes(move, reply, start, distance, frame)
+    and not (reply_strikes(move, reply, start, distance, frame) and prevails(reply, move, -start))
 }
 
 // The reply lands before the move is over, and isn't stopped on that frame or an earlier one.
@@ -49,7 +49,7 @@ pub spec fn wins_before(
   end: Int,
 ) -> Bool {
   any hit in start..end {
-    lands(move, reply, start, distance, hit)
+    reply_strikes(move, reply, start, distance, hit)
       and every frame in live..hit + 1 { not is_stopped(move, reply, start, distance, frame) }
   }
 }
@@ -65,9 +65,15 @@ pub proof fn a_win_is_outright(move: Move, reply: Move, start: Size, distance: I
   }
 }
 
-// Plays one start, from every distance at the same time. The result only counts at the distances
-// from which the reply faces this way.
-fn play_facing(move: Move, reply: Move, live: Size, start: Size, is_turned: Bool) -> Distances {
+// Returns the distances from which the reply wins, if it starts on `start` and faces this way. The
+// result only counts at the distances from which it really does face this way.
+fn wins_with_facing(
+  move: Move,
+  reply: Move,
+  live: Size,
+  start: Size,
+  is_turned: Bool,
+) -> Distances {
   proved require start <= live, start < move.poses.size
   claim every d in 0..endless {
     if turns(move, start, d) == is_turned { result.has(d) == wins(move, reply, live, start, d) }
@@ -102,17 +108,32 @@ fn play_facing(move: Move, reply: Move, live: Size, start: Size, is_turned: Bool
   exchanges.join(played).settled(tiebreak(move, reply, start)).right_wins()
 }
 
-// The reply turns at just the distances that the attacker has passed, so two plays cover them all.
-fn play(move: Move, reply: Move, live: Size, start: Size) -> Distances {
+// Returns the distances from which the reply wins, if it starts on `start`. It turns at just the
+// distances that the attacker has passed, so one play for each facing covers them all.
+fn wins_with_start(move: Move, reply: Move, live: Size, start: Size) -> Distances {
   proved require start <= live, start < move.poses.size
   claim every d in 0..endless { result.has(d) == wins(move, reply, live, start, d) }
 
-  unturned = play_facing(move, reply, live, start, is_turned: false)
+  unturned = wins_with_facing(move, reply, live, start, is_turned: false)
   advance = move.poses[start].x
   if advance <= 0 { return unturned }
-  turned = play_facing(move, reply, live, start, is_turned: true)
-  ahead = Distances.at_least(advance)
-  unturned.intersection(ahead).union(turned.difference(ahead))
+  turned = wins_with_facing(move, reply, live, start, is_turned: true)
+  not_passed = Distances.at_least(advance)
+  unturned.intersection(not_passed).union(turned.difference(not_passed))
+}
+
+// No strike is under way that the opponent has guarded, so the move's boxes are live at once.
+fn wins_unguarded(move: Move, reply: Move, start: Size) -> Distances {
+  proved require start < move.poses.size
+
+  wins_with_start(move, reply, live: start, start: start)
+}
+
+// The opponent has guarded the strike that's under way, so the move is harmless until that ends.
+fn wins_guarded(move: Move, reply: Move, start: Size) -> Distances {
+  proved require start < move.poses.size
+
+  wins_with_start(move, reply, live: strike_end(move, start), start: start)
 }
 
 // The reply wins with some start from `earliest` on. Only the frames from that start on are played.
@@ -120,9 +141,12 @@ pub spec fn can_win(move: Move, reply: Move, live: Int, earliest: Int, distance:
   any start in earliest..move.poses.size { wins(move, reply, max(live, start), start, distance) }
 }
 
-// For each frame, the distances from which the reply wins if it may start then or later. That's
-// worked out both ways, since the opponent may be free before the strike that they guarded is over.
-pub data Openings { unguarded: List<Distances>, guarded: List<Distances> }
+// For each frame, the distances from which the reply wins if it may start then or later. There are
+// two lists, since the opponent may be free before the strike that they guarded is over.
+pub data Openings {
+  unguarded: List<Distances>,  // if every strike from that frame on can hit the reply
+  guarded: List<Distances>,    // if a strike that's under way on that frame is harmless
+}
 
 pub spec fn Openings.is_right_from(self, move: Move, reply: Move, first: Int) -> Bool {
   @unguarded.size == move.poses.size + 1
@@ -136,8 +160,8 @@ pub spec fn Openings.is_right_from(self, move: Move, reply: Move, first: Int) ->
     }
 }
 
-// Each start is played at most twice for each facing, however many frames the move can be guarded
-// on.
+// Each start is played at most once for each list and facing, however many frames the move can be
+// guarded on.
 pub fn Openings.new(move: Move, reply: Move) -> Openings {
   claim result.is_right_from(move, reply, 0)
 
@@ -146,11 +170,11 @@ pub fn Openings.new(move: Move, reply: Move) -> Openings {
   for start in reverse 0..move.poses.size {
     invariant found.is_right_from(move, reply, start)
 
-    found.unguarded[start] = found.unguarded[start + 1].union(play(move, reply, start, start))
+    found.unguarded[start] = found.unguarded[start + 1].union(wins_unguarded(move, reply, start))
     found.guarded[start] = if move.poses[start].hit.is_empty() {
       copy found.unguarded[start]
     } else {
-      found.guarded[start + 1].union(play(move, reply, strike_end(move, start), start))
+      found.guarded[start + 1].union(wins_guarded(move, reply, start))
     }
   }
 

@@ -7,7 +7,8 @@ spec fn has_cost(rows: [Row], distance: Int, cost: Cost) -> Bool {
   }
 }
 
-spec fn Matchup.lands(self, frame: Int, distance: Int) -> Bool {
+// On this frame, the move strikes an opponent who stands at this distance.
+spec fn Matchup.strikes_stance(self, frame: Int, distance: Int) -> Bool {
   left_strikes(@move.pose_on(frame), standing(@opponent.stance, 0), distance)
 }
 
@@ -52,7 +53,7 @@ spec fn Matchup.is_ready(
   after: [Row],
   distance: Int,
 ) -> Bool {
-  if @lands(frame, distance) {
+  if @strikes_stance(frame, distance) {
     pushed = distance + @move.pose_on(frame).push
     landed.has(distance) and @is_right_at(after, end_of_strike(@move, frame), pushed)
   } else {
