@@ -1,13 +1,10 @@
 // Finds the opponent's answers to a move.
 import ./contact { right_strikes }
 import ./distances { Distances, endless }
-import ./fighters { Fighter }
+import ./fighters { Fighter, Reaction }
 import ./moves { Move }
 import ./pairing { Delay, gives, gives_before }
 import ./reach { hits, reach }
-
-// The fewest frames that the opponent needs to start a reply.
-pub type Reaction = Size
 
 // A reply answers a move if it wins outright before the move is over, where standing still would
 // have lost.

@@ -2,10 +2,9 @@
 // replies punish it.
 part proofs/costs
 
-import ./answers { Reaction }
 import ./contact { left_strikes, strikes }
 import ./distances { Distance, Distances, Span, endless }
-import ./fighters { Fighter }
+import ./fighters { Fighter, Reaction }
 import ./guards { Guard, end_of_strike, is_clear_from, last_guard, strike_end }
 import ./moves { Move, standing }
 import ./openings { Openings, can_win, wins }

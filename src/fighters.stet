@@ -8,6 +8,9 @@ import ./moves { Frame, Move, Pixels, Pose, Priority, Push, Rect, Stun, is_stand
 pub data Fighter { stance: List<Rect>, moves: List<Move> }
   where every move in moves { move.before == standing(stance, 0) }
 
+// The fewest frames that the opponent needs to start a reply.
+pub type Reaction = Size
+
 // Says what's wrong with a file, and where.
 pub data Invalid { message: Text }
 

@@ -2,9 +2,8 @@
 import cli
 import io
 import system
-import ./answers
 import ./charts
-import ./fighters { Fighter }
+import ./fighters { Fighter, Reaction }
 import ./move_names { appearance, listed }
 import ./moves { Move }
 import ./summaries
@@ -22,7 +21,7 @@ type Command =
   | punish(file: cli.File, move: Text?, ReplyOptions)  // show what a guarded or missed move costs
 
 data ReplyOptions {
-  reaction: answers.Reaction = 0,  // the fewest frames that the opponent needs to start a reply
+  reaction: Reaction = 0,  // the fewest frames that the opponent needs to start a reply
 }
 
 Options is cli.Cli { against as "--against FILE", command as "COMMAND" }

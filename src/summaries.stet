@@ -2,10 +2,10 @@
 part proofs/summaries
 
 import unicode
-import ./answers { Reaction, works }
+import ./answers { works }
 import ./costs { Cost, Row, punishes }
 import ./distances { endless }
-import ./fighters { Fighter }
+import ./fighters { Fighter, Reaction }
 import ./guards
 import ./move_names { listed, listed_as_reply }
 import ./moves { Move, Rect, standing }
