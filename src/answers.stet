@@ -60,13 +60,8 @@ pub spec fn offers(answers: [Answer], move: Move, replies: [Move], reaction: Int
 
 fn try_reply(move: Move, threat: Distances, reply: Move, reaction: Reaction) -> Answer? {
   proved require every d in 0..endless { threat.has(d) == hits(move, reply.before, d) }
-  claim if result is some(answer) {
-    describes(answer, move, reply, reaction)
-  } else {
-    every d in 0..endless { not can_answer(move, reply, reaction, d) }
-  }
-
   claim (result is not none) == works(move, reply, reaction)
+  claim if result is some(answer) { describes(answer, move, reply, reaction) }
 
   var distances = Distances(), at_latest = Distances(), latest: Delay = reaction
   for delay in reaction..move.poses.size {
@@ -92,7 +87,7 @@ fn try_reply(move: Move, threat: Distances, reply: Move, reaction: Reaction) -> 
     at_latest = wins
   }
 
-  // By the time that a move is over, it has hit anyone who was standing in its reach.
+  // A reply that starts once the move is over is too late to win before then.
   prove every delay: Delay, d: Int {
     if delay >= move.poses.size { not answers_at(move, reply, delay, d) }
   }
@@ -121,10 +116,6 @@ pub fn find(move: Move, opponent: Fighter, reaction: Reaction) -> Findings {
     result.unanswered.has(d)
       == (result.reach.has(d)
         and every reply in opponent.moves { not can_answer(move, reply, reaction, d) })
-  }
-
-  claim every answer in result.answers {
-    any reply in opponent.moves { describes(answer, move, reply, reaction) }
   }
 
   // Every reply that works is offered, once and in the file's order, and no other is.
