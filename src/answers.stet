@@ -2,7 +2,7 @@
 import ./contact { right_strikes }
 import ./distances { Distances, endless }
 import ./fighters { Fighter, Reaction }
-import ./moves { Move }
+import ./moves { Move, Rect, standing }
 import ./pairing { Delay, gives, gives_before }
 import ./reach { hits, reach }
 
@@ -31,6 +31,26 @@ pub spec fn can_answer(move: Move, reply: Move, reaction: Int, distance: Int) ->
 
 pub spec fn works(move: Move, reply: Move, reaction: Int) -> Bool {
   any d in 0..endless { can_answer(move, reply, reaction, d) }
+}
+
+// The move hits an opponent who stands still, and none of their replies ever beats it there.
+pub spec fn is_unanswerable(move: Move, opponent: Fighter, reaction: Int) -> Bool {
+  (any d in 0..endless { hits(move, standing(opponent.stance, 0), d) })
+    and every reply in opponent.moves { not works(move, reply, reaction) }
+}
+
+// The move has a striking box, but never hits an opponent who stands still.
+pub spec fn is_unjudged(move: Move, stance: [Rect]) -> Bool {
+  (any pose in move.poses { not pose.hit.is_empty() })
+    and every d in 0..endless { not hits(move, standing(stance, 0), d) }
+}
+
+// A move that can strike at all is named in one of the closing lines, unless some reply beats it.
+pub proof fn no_strike_passes_unseen(move: Move, opponent: Fighter, reaction: Int) {
+  require any pose in move.poses { not pose.hit.is_empty() }
+  claim is_unjudged(move, opponent.stance)
+    or is_unanswerable(move, opponent, reaction)
+    or any reply in opponent.moves { works(move, reply, reaction) }
 }
 
 pub data Answer {
@@ -97,6 +117,7 @@ fn try_reply(move: Move, threat: Distances, reply: Move, reaction: Reaction) -> 
 }
 
 pub data Findings {
+  has_striking_box: Bool,
   reach: Distances,
   answers: List<Answer>,
   unanswered: Distances,  // the part of the reach in which no reply wins
@@ -105,11 +126,14 @@ pub data Findings {
 // A move that can't hit an opponent who stands still doesn't need an answer.
 pub fn Findings.has_no_answer(self) -> Bool { not @reach.is_empty() and @answers.is_empty() }
 
+// A move that strikes but has no reach, as an anti-air may, had nowhere to be answered.
+pub fn Findings.was_not_judged(self) -> Bool { @has_striking_box and @reach.is_empty() }
+
 pub fn find(move: Move, opponent: Fighter, reaction: Reaction) -> Findings {
   claim terminates
   claim never panics
   claim every d in 0..endless {
-    result.reach.has(d) == hits(move, moves.standing(opponent.stance, 0), d)
+    result.reach.has(d) == hits(move, standing(opponent.stance, 0), d)
   }
 
   claim every d in 0..endless {
@@ -121,11 +145,8 @@ pub fn find(move: Move, opponent: Fighter, reaction: Reaction) -> Findings {
   // Every reply that works is offered, once and in the file's order, and no other is.
   claim offers(result.answers, move, opponent.moves, reaction)
 
-  // A move is said to have no answer just when it's a threat, and no reply ever beats it.
-  claim result.has_no_answer()
-    == (not result.reach.is_empty() and every reply in opponent.moves {
-      every d in 0..endless { not can_answer(move, reply, reaction, d) }
-    })
+  claim result.has_no_answer() == is_unanswerable(move, opponent, reaction)
+  claim result.was_not_judged() == is_unjudged(move, opponent.stance)
 
   threat = reach(move, opponent.stance)
   var answers = List<Answer>(), unanswered = copy threat
@@ -138,5 +159,6 @@ pub fn find(move: Move, opponent: Fighter, reaction: Reaction) -> Findings {
     answers.push(answer)
   }
 
-  Findings { reach: threat, answers, unanswered }
+  has_striking_box = move.poses.any(pose => not pose.hit.is_empty())
+  Findings { has_striking_box, reach: threat, answers, unanswered }
 }

@@ -54,6 +54,14 @@ test "a move that threatens nobody needs no answer" {
   expect not find(step, fighter([punch("jab", 2, 30)]), 0).has_no_answer()
 }
 
+test "only a move that strikes, and has no reach, goes unjudged" {
+  opponent = fighter([punch("jab", 2, 30)])
+  anti_air = Move("anti-air", [body], [Frame { hit: [Rect { ..body, y: 100 }] }])
+  step = Move("step", [body], [Frame { forward: 3 }])
+  expect find(anti_air, opponent, 0).was_not_judged()
+  expect not find(each(step, punch("kick", 5, 60)), opponent, 0).was_not_judged()
+}
+
 test "the answers are those that the model finds by trying everything" (
   move: TinyMove,
   first: TinyMove,

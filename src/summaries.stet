@@ -2,36 +2,14 @@
 part proofs/summaries
 
 import unicode
-import ./answers { works }
+import ./answers { is_unanswerable, is_unjudged }
 import ./costs { Cost, Row, punishes }
 import ./distances { endless }
 import ./fighters { Fighter, Reaction }
 import ./guards
 import ./move_names { listed, listed_as_reply }
 import ./moves { Move, Rect, standing }
-import ./reach { hits, reach }
-
-// The move misses from some distance, though it hits from both a nearer and a farther one.
-pub spec fn has_gap(move: Move, stance: [Rect]) -> Bool {
-  target = standing(stance, 0)
-  any d in 0..endless {
-    not hits(move, target, d)
-      and (any near in 0..d { hits(move, target, near) })
-      and (any far in d + 1..endless { hits(move, target, far) })
-  }
-}
-
-// The move hits an opponent who stands still, and none of their replies ever beats it there.
-pub spec fn is_unanswerable(move: Move, opponent: Fighter, reaction: Int) -> Bool {
-  (any d in 0..endless { hits(move, standing(opponent.stance, 0), d) })
-    and every reply in opponent.moves { not works(move, reply, reaction) }
-}
-
-// The move has a striking box, but never hits an opponent who stands still.
-pub spec fn is_unjudged(move: Move, stance: [Rect]) -> Bool {
-  (any pose in move.poses { not pose.hit.is_empty() })
-    and every d in 0..endless { not hits(move, standing(stance, 0), d) }
-}
+import ./reach { has_gap, hits, reach }
 
 // The report's last line names just these moves, in order.
 pub spec fn closes_with(report: [u8], fault: Str, faulty: [Move]) -> Bool {
@@ -70,14 +48,6 @@ pub fn reach_report(fighter: Fighter, opponent: Fighter) -> Text {
     + "\n{verdict("a gap", with_gaps)}\n"
 }
 
-// A move that can strike at all is named in one of the closing lines, unless some reply beats it.
-pub proof fn no_strike_passes_unseen(move: Move, opponent: Fighter, reaction: Int) {
-  require any pose in move.poses { not pose.hit.is_empty() }
-  claim is_unjudged(move, opponent.stance)
-    or is_unanswerable(move, opponent, reaction)
-    or any reply in opponent.moves { works(move, reply, reaction) }
-}
-
 pub fn answers_report(fighter: Fighter, opponent: Fighter, reaction: Reaction) -> Text {
   spec unanswerable = fighter.moves.filter(move => is_unanswerable(move, opponent, reaction))
   claim closes_with(result, "no answer", unanswerable)
@@ -102,19 +72,16 @@ pub fn answers_report(fighter: Fighter, opponent: Fighter, reaction: Reaction) -
     invariant report.ends_with("\n\n")
 
     found = answers.find(move, opponent, reaction)
-    prove found.has_no_answer() == is_unanswerable(move, opponent, reaction)
-    report += "{move.name}: {describe(found)}\n"
+    report += "{move.name}: {findings_text(found)}\n"
     if found.has_no_answer() { with_no_answer.push(listed(move.name)) }
-    if found.reach.is_empty() and move.poses.any(pose => not pose.hit.is_empty()) {
-      unjudged.push(listed(move.name))
-    }
+    if found.was_not_judged() { unjudged.push(listed(move.name)) }
   }
 
   if not unjudged.is_empty() { report += "Not judged (no reach): {unjudged.join(", ")}\n" }
   report + "{verdict("no answer", with_no_answer)}\n"
 }
 
-fn describe(found: answers.Findings) -> Text {
+fn findings_text(found: answers.Findings) -> Text {
   claim result.ends_with("\n")
 
   if found.reach.is_empty() { return "never hits an opponent who stands still\n" }
