@@ -5,7 +5,7 @@ part proofs/costs
 import ./contact { left_strikes, strikes }
 import ./distances { Distance, Distances, Span, endless }
 import ./fighters { Fighter, Reaction }
-import ./guards { Guard, end_of_strike, is_clear_from, last_guard, strike_end }
+import ./guards { Guard, end_of_strike, last_guard, strike_end }
 import ./moves { Move, standing }
 import ./openings { Openings, can_win, wins }
 import ./priorities { is_same_but_for_priority }
@@ -31,6 +31,16 @@ pub spec fn punishes(move: Move, reply: Move, reaction: Int, distance: Int) -> B
     }
   } else {
     any start in reaction..move.poses.size { wins(move, reply, 0, start, distance) }
+  }
+}
+
+// The move is guarded at some distance, and no reply punishes it at any where it's guarded.
+pub spec fn is_safe_on_guard(move: Move, opponent: Fighter, reaction: Int) -> Bool {
+  target = standing(opponent.stance, 0)
+  (any d in 0..endless { hits(move, target, d) }) and every d in 0..endless {
+    if hits(move, target, d) {
+      every reply in opponent.moves { not punishes(move, reply, reaction, d) }
+    }
   }
 }
 
@@ -290,4 +300,22 @@ pub fn rows(move: Move, opponent: Fighter, reaction: Reaction) -> List<Row> {
   }
 
   found
+}
+
+pub spec fn has_guarded_row(rows: [Row]) -> Bool {
+  any row in rows { row.cost.advantage is not none }
+}
+
+pub spec fn has_punished_guard(rows: [Row]) -> Bool {
+  any row in rows {
+    row.cost.advantage is not none and row.cost.punished_by.has(true)
+  }
+}
+
+// Says whether the move that has these rows is safe on guard.
+pub fn is_guarded_and_unpunished(rows: [Row]) -> Bool {
+  claim result == (has_guarded_row(rows) and not has_punished_guard(rows))
+
+  rows.any(row => row.cost.advantage is not none)
+    and rows.all(row => row.cost.advantage is none or not row.cost.punished_by.has(true))
 }

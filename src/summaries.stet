@@ -1,15 +1,11 @@
 // Lays out the findings about all of a fighter's moves.
-part proofs/summaries
-
 import unicode
 import ./answers { is_unanswerable, is_unjudged }
-import ./costs { Cost, Row, punishes }
-import ./distances { endless }
+import ./costs { Cost, Row, is_guarded_and_unpunished, is_safe_on_guard }
 import ./fighters { Fighter, Reaction }
-import ./guards
 import ./move_names { listed, listed_as_reply }
-import ./moves { Move, Rect, standing }
-import ./reach { has_gap, hits, reach }
+import ./moves { Move }
+import ./reach { has_gap, reach }
 
 // The report's last line names just these moves, in order.
 pub spec fn closes_with(report: [u8], fault: Str, faulty: [Move]) -> Bool {
@@ -115,18 +111,8 @@ fn verdict(fault: Str, names: [Text]) -> Text {
   }
 }
 
-// The move is guarded at some distance, and no reply punishes it at any where it's guarded.
-pub spec fn is_safe(move: Move, opponent: Fighter, reaction: Int) -> Bool {
-  target = standing(opponent.stance, 0)
-  (any d in 0..endless { hits(move, target, d) }) and every d in 0..endless {
-    if hits(move, target, d) {
-      every reply in opponent.moves { not punishes(move, reply, reaction, d) }
-    }
-  }
-}
-
 // The report's last line names just these moves, in order.
-pub spec fn calls_safe(report: [u8], safe: [Move]) -> Bool {
+pub spec fn closes_with_safe_list(report: [u8], safe: [Move]) -> Bool {
   if safe.is_empty() {
     report.ends_with("\nNo move is safe on guard.\n")
   } else {
@@ -135,31 +121,27 @@ pub spec fn calls_safe(report: [u8], safe: [Move]) -> Bool {
 }
 
 pub fn punish_report(shown: [Move], opponent: Fighter, reaction: Reaction) -> Text {
-  claim calls_safe(result, shown.filter(move => is_safe(move, opponent, reaction)))
+  claim closes_with_safe_list(
+    result,
+    shown.filter(move => is_safe_on_guard(move, opponent, reaction)),
+  )
 
   replies = opponent.moves.map(reply => listed_as_reply(reply.name))
   var report = "Advantage is how many frames sooner the attacker is free.\n\n", safe = List<Text>()
   for at, move in shown {
     invariant safe == shown[..at]
-      .filter(each => is_safe(each, opponent, reaction))
+      .filter(each => is_safe_on_guard(each, opponent, reaction))
       .map(each => listed(each.name))
     invariant report.ends_with("\n")
 
     rows = costs.rows(move, opponent, reaction)
-    proof rows_show_safety(rows, move, opponent, reaction)
+    proof costs.rows_decide_safety(rows, move, opponent, reaction)
     report += "{move.name}\n{cost_table(rows, replies)}\n"
-    if looks_safe(rows) { safe.push(listed(move.name)) }
+    if is_guarded_and_unpunished(rows) { safe.push(listed(move.name)) }
   }
 
   if safe.is_empty() { return report + "No move is safe on guard.\n" }
   report + "Safe on guard: {safe.join(", ")}\n"
-}
-
-fn looks_safe(rows: [Row]) -> Bool {
-  claim result == shows_safe(rows)
-
-  rows.any(row => row.cost.advantage is not none)
-    and rows.all(row => row.cost.advantage is none or not row.cost.punished_by.has(true))
 }
 
 fn cost_table(rows: [Row], replies: [Text]) -> Text {

@@ -1,4 +1,4 @@
-import ./moves { Frame }
+import ./moves { Frame, Rect }
 import ./samples { body, fighter, punch }
 
 // Strikes twice, and the second box starts `apart` pixels beyond the end of the first.

@@ -99,3 +99,35 @@ proof fn can_punish_is_the_rule(move: Move, reply: Move, reaction: Int, distance
     guards.none_means_clear(move, reply.before, 0, distance)
   }
 }
+
+// A move's rows say whether it's safe on guard.
+pub proof fn rows_decide_safety(rows: [Row], move: Move, opponent: Fighter, reaction: Int) {
+  require every d in 0..endless { rows.count(row => row.span.from <= d < row.span.until) == 1 }
+  require every row in rows {
+    every d in row.span.from..row.span.until { row.cost.is_exact(move, opponent, reaction, d) }
+  }
+
+  claim (has_guarded_row(rows) and not has_punished_guard(rows))
+    == is_safe_on_guard(move, opponent, reaction)
+
+  target = standing(opponent.stance, 0)
+  prove every row in rows {
+    every d in row.span.from..row.span.until {
+      says_the_same(row.cost, move, opponent, reaction, d)
+    }
+  } by {
+    guards.guarded_just_in_reach(move, target, d)
+  }
+}
+
+spec fn says_the_same(
+  cost: Cost,
+  move: Move,
+  opponent: Fighter,
+  reaction: Int,
+  distance: Int,
+) -> Bool {
+  (cost.advantage is not none) == hits(move, standing(opponent.stance, 0), distance)
+    and cost.punished_by.has(true)
+      == any reply in opponent.moves { punishes(move, reply, reaction, distance) }
+}
