@@ -7,24 +7,26 @@ import ./move_names { listed, listed_as_reply }
 import ./moves { Move }
 import ./reach { has_gap, reach }
 
-// The report's last line names just these moves, in order.
-pub spec fn closes_with(report: [u8], fault: Str, faulty: [Move]) -> Bool {
+// Just these moves' names, in order.
+pub spec fn name_list(moves: [Move]) -> Text { moves.map(move => listed(move.name)).join(", ") }
+
+// The line that names just the moves with a fault. It's kept apart from `verdict`, which it checks.
+pub spec fn fault_line(fault: Str, faulty: [Move]) -> Text {
   if faulty.is_empty() {
-    report.ends_with("\nThere are no moves with {fault}.\n")
+    "There are no moves with {fault}."
   } else {
-    report.ends_with("\nMoves with {fault}: {faulty.map(move => listed(move.name)).join(", ")}\n")
+    "Moves with {fault}: {name_list(faulty)}"
   }
 }
 
-// The line above the last names just these moves, in order, or is blank if there are none.
-pub spec fn warns_of(report: [u8], unjudged: [Move], last_line: Str) -> Bool {
-  if unjudged.is_empty() { return report.ends_with("\n\n{last_line}\n") }
-  names = unjudged.map(move => listed(move.name))
-  report.ends_with("\nNot judged (no reach): {names.join(", ")}\n{last_line}\n")
+// The line that names just the moves that weren't judged. It's blank if there are none.
+pub spec fn unjudged_line(unjudged: [Move]) -> Text {
+  if unjudged.is_empty() { "" } else { "Not judged (no reach): {name_list(unjudged)}" }
 }
 
 pub fn reach_report(fighter: Fighter, opponent: Fighter) -> Text {
-  claim closes_with(result, "a gap", fighter.moves.filter(move => has_gap(move, opponent.stance)))
+  spec gapped = fighter.moves.filter(move => has_gap(move, opponent.stance))
+  claim result.ends_with("\n{fault_line("a gap", gapped)}\n")
 
   var cells: List<List<Text>> = [["move", "reach", "gaps"]], with_gaps = List<Text>()
   for at, move in fighter.moves {
@@ -46,12 +48,8 @@ pub fn reach_report(fighter: Fighter, opponent: Fighter) -> Text {
 
 pub fn answers_report(fighter: Fighter, opponent: Fighter, reaction: Reaction) -> Text {
   spec unanswerable = fighter.moves.filter(move => is_unanswerable(move, opponent, reaction))
-  claim closes_with(result, "no answer", unanswerable)
-  claim warns_of(
-    result,
-    fighter.moves.filter(move => is_unjudged(move, opponent.stance)),
-    verdict("no answer", unanswerable.map(move => listed(move.name))),
-  )
+  spec not_judged = fighter.moves.filter(move => is_unjudged(move, opponent.stance))
+  claim result.ends_with("\n{unjudged_line(not_judged)}\n{fault_line("no answer", unanswerable)}\n")
 
   var report =
     "An answer starts with a delay of {reaction} or more, and wins inside the move's reach.\n\n"
@@ -111,20 +109,14 @@ fn verdict(fault: Str, names: [Text]) -> Text {
   }
 }
 
-// The report's last line names just these moves, in order.
-pub spec fn closes_with_safe_list(report: [u8], safe: [Move]) -> Bool {
-  if safe.is_empty() {
-    report.ends_with("\nNo move is safe on guard.\n")
-  } else {
-    report.ends_with("\nSafe on guard: {safe.map(move => listed(move.name)).join(", ")}\n")
-  }
+// The line that names just the moves that are safe on guard.
+pub spec fn safe_line(safe: [Move]) -> Text {
+  if safe.is_empty() { "No move is safe on guard." } else { "Safe on guard: {name_list(safe)}" }
 }
 
 pub fn punish_report(shown: [Move], opponent: Fighter, reaction: Reaction) -> Text {
-  claim closes_with_safe_list(
-    result,
-    shown.filter(move => is_safe_on_guard(move, opponent, reaction)),
-  )
+  spec safe_moves = shown.filter(move => is_safe_on_guard(move, opponent, reaction))
+  claim result.ends_with("\n{safe_line(safe_moves)}\n")
 
   replies = opponent.moves.map(reply => listed_as_reply(reply.name))
   var report = "Advantage is how many frames sooner the attacker is free.\n\n", safe = List<Text>()
