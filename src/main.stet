@@ -2,11 +2,13 @@
 import cli
 import io
 import system
+import ./answers_report { answers_report }
 import ./charts
 import ./fighters { Fighter, Reaction }
 import ./move_names { appearance, listed }
 import ./moves { Move }
-import ./summaries
+import ./punish_report { punish_report }
+import ./reach_report { reach_report }
 
 // Compares fighting game moves frame by frame, at every distance and every relative start time.
 data Options {
@@ -94,12 +96,12 @@ fn run(options: Options) {
           :chart(_, move, reply) => any print_charts(lefts, rights) returned _ {
             is_chosen(lefts, fighter, move) and is_chosen(rights, opponent, reply)
           }
-          :reach(_) => io.printed() == summaries.reach_report(fighter, opponent).bytes
+          :reach(_) => io.printed() == reach_report(fighter, opponent).bytes
           :answers(_, asked) =>
-            io.printed() == summaries.answers_report(fighter, opponent, asked.reaction).bytes
+            io.printed() == answers_report(fighter, opponent, asked.reaction).bytes
           :punish(_, move, asked) => any choose(_, _) returned shown {
             is_chosen(shown, fighter, move)
-              and io.printed() == summaries.punish_report(shown, opponent, asked.reaction).bytes
+              and io.printed() == punish_report(shown, opponent, asked.reaction).bytes
           }
         }
       }
@@ -113,10 +115,9 @@ fn run(options: Options) {
   opponent = if options.against is some(other) { load(other) } else { copy fighter }
   match options.command {
     :chart(_, move, reply) => print_charts(choose(fighter, move), choose(opponent, reply))
-    :reach(_) => print(summaries.reach_report(fighter, opponent))
-    :answers(_, asked) => print(summaries.answers_report(fighter, opponent, asked.reaction))
-    :punish(_, move, asked) =>
-      print(summaries.punish_report(choose(fighter, move), opponent, asked.reaction))
+    :reach(_) => print(reach_report(fighter, opponent))
+    :answers(_, asked) => print(answers_report(fighter, opponent, asked.reaction))
+    :punish(_, move, asked) => print(punish_report(choose(fighter, move), opponent, asked.reaction))
   }
 }
 
