@@ -128,10 +128,7 @@ pub proof fn stuns_and_pushes_change_no_outcome(
   spec found = outcomes(left, right, delay)
   spec changed = outcomes(new_left, new_right, delay)
   claim every outcome: Outcome { found.of(outcome) == changed.of(outcome) } by {
-    prove every d: Int, frame: Int {
-      outcome_on(left, right, delay, d, frame) == outcome_on(new_left, new_right, delay, d, frame)
-    }
-
+    stuns_and_pushes_change_no_frame(left, right, new_left, new_right, delay)
     distances.same_members_are_equal(found.of(outcome), changed.of(outcome))
   }
 }
@@ -151,10 +148,7 @@ pub proof fn stuns_and_pushes_change_no_win_in_time(
   spec changed = right_wins_in_time(new_left, new_right, delay)
   claim found == changed
 
-  prove every d: Int, frame: Int {
-    outcome_on(left, right, delay, d, frame) == outcome_on(new_left, new_right, delay, d, frame)
-  }
-
+  stuns_and_pushes_change_no_frame(left, right, new_left, new_right, delay)
   distances.same_members_are_equal(found, changed)
 }
 

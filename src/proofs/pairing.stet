@@ -40,3 +40,16 @@ pub proof fn rule_is_mirrored(left: Move, right: Move, delay: Delay, distance: I
     }
   }
 }
+
+proof fn stuns_and_pushes_change_no_frame(
+  left: Move,
+  right: Move,
+  new_left: Move,
+  new_right: Move,
+  delay: Delay,
+) {
+  require is_same_but_for_guarding(left, new_left), is_same_but_for_guarding(right, new_right)
+  claim every d: Int, frame: Int {
+    outcome_on(left, right, delay, d, frame) == outcome_on(new_left, new_right, delay, d, frame)
+  }
+}
