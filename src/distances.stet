@@ -1,4 +1,5 @@
 // Sets of whole-pixel distances, kept as intervals.
+part proofs/distances
 
 // Stands for the far end of an interval that has none. It's beyond anything that a move can reach.
 pub const endless = 1 << 62
@@ -35,30 +36,6 @@ pub fn Distances.at_least(nearest: Distance) -> Distances {
 
 pub spec fn Distances.has(self, distance: Int) -> Bool {
   any span in @spans { span.from <= distance < span.until }
-}
-
-// There's only one way to keep a set, so `==` compares the distances in it.
-pub proof fn same_members_are_equal(a: Distances, b: Distances) {
-  require every d in 0..endless { a.has(d) == b.has(d) }
-  claim a == b
-
-  first_spans_are_equal(a, b, min(a.spans.size, b.spans.size))
-  prove if a.spans.size > b.spans.size { a.has(a.spans[b.spans.size].from) }
-  prove if b.spans.size > a.spans.size { b.has(b.spans[a.spans.size].from) }
-}
-
-proof fn first_spans_are_equal(a: Distances, b: Distances, count: Int) {
-  require every d in 0..endless { a.has(d) == b.has(d) }
-  require 0 <= count <= min(a.spans.size, b.spans.size)
-  claim every i in 0..count { a.spans[i] == b.spans[i] }
-
-  if count > 0 {
-    first_spans_are_equal(a, b, count - 1)
-    x = a.spans[count - 1]
-    y = b.spans[count - 1]
-    prove a.has(x.from) and b.has(y.from)
-    prove not a.has(x.until) and not b.has(y.until)
-  }
 }
 
 // Adds a span that's beyond all the others.
