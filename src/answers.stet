@@ -1,4 +1,6 @@
 // Finds the opponent's answers to a move.
+part promises/answers
+
 import ./contact { right_strikes }
 import ./distances { Distances, endless }
 import ./fighters { Fighter, Reaction }
@@ -11,16 +13,6 @@ import ./reach { hits, reach }
 pub spec fn answers_at(move: Move, reply: Move, delay: Int, distance: Int) -> Bool {
   hits(move, reply.before, distance)
     and gives_before(move, reply, delay, distance, :right, move.poses.size)
-}
-
-// An answer is a win on the chart, and hits the attacker in one of the move's own poses, in which
-// they can't guard.
-pub proof fn an_answer_cannot_be_guarded(move: Move, reply: Move, delay: Size, distance: Int) {
-  require answers_at(move, reply, delay, distance)
-  claim gives(move, reply, delay, distance, :right)
-  claim any frame, pose in move.poses {
-    right_strikes(pose, reply.pose_on(frame - delay), distance)
-  }
 }
 
 pub spec fn can_answer(move: Move, reply: Move, reaction: Int, distance: Int) -> Bool {
@@ -43,14 +35,6 @@ pub spec fn is_unanswerable(move: Move, opponent: Fighter, reaction: Int) -> Boo
 pub spec fn is_unjudged(move: Move, stance: [Rect]) -> Bool {
   (any pose in move.poses { not pose.hit.is_empty() })
     and every d in 0..endless { not hits(move, standing(stance, 0), d) }
-}
-
-// A move that can strike at all is named in one of the closing lines, unless some reply beats it.
-pub proof fn no_strike_passes_unseen(move: Move, opponent: Fighter, reaction: Int) {
-  require any pose in move.poses { not pose.hit.is_empty() }
-  claim is_unjudged(move, opponent.stance)
-    or is_unanswerable(move, opponent, reaction)
-    or any reply in opponent.moves { works(move, reply, reaction) }
 }
 
 pub data Answer {

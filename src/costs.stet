@@ -1,6 +1,6 @@
 // What a guarded or missed move costs, at every starting distance: who is free first, and which
 // replies punish it.
-part proofs/costs
+part promises/costs, proofs/costs
 
 import ./contact { left_strikes, strikes }
 import ./distances { Distance, Distances, Span, endless }
@@ -42,21 +42,6 @@ pub spec fn is_safe_on_guard(move: Move, opponent: Fighter, reaction: Int) -> Bo
       every reply in opponent.moves { not punishes(move, reply, reaction, d) }
     }
   }
-}
-
-// A reply that punishes while either move lacks a priority still does under any priorities.
-pub proof fn priorities_take_no_punish_away(
-  move: Move,
-  reply: Move,
-  new_move: Move,
-  new_reply: Move,
-  reaction: Int,
-  distance: Int,
-) {
-  require move.priority is none or reply.priority is none
-  require is_same_but_for_priority(move, new_move), is_same_but_for_priority(reply, new_reply)
-  require punishes(move, reply, reaction, distance)
-  claim punishes(new_move, new_reply, reaction, distance)
 }
 
 pub spec fn Cost.has_advantage_of(self, move: Move, guard: Guard?) -> Bool {

@@ -2,6 +2,8 @@
 //
 // Frames are counted from the move's first. The move's boxes are harmless before the frame `live`,
 // since the opponent has already guarded them.
+part promises/openings
+
 import ./contact { left_strikes, right_strikes }
 import ./distances { Distances, endless }
 import ./exchanges { Exchange, first_contact }
@@ -51,17 +53,6 @@ pub spec fn wins_before(
   any hit in start..end {
     reply_strikes(move, reply, start, distance, hit)
       and every frame in live..hit + 1 { not is_stopped(move, reply, start, distance, frame) }
-  }
-}
-
-// With no box made harmless and no turn, such a win is one that a chart shows.
-pub proof fn a_win_is_outright(move: Move, reply: Move, start: Size, distance: Int, end: Int) {
-  require wins_before(move, reply, 0, start, distance, end), not turns(move, start, distance)
-  claim gives(move, reply, start, distance, :right)
-  decreases end
-
-  if wins_before(move, reply, 0, start, distance, end - 1) {
-    a_win_is_outright(move, reply, start, distance, end - 1)
   }
 }
 
