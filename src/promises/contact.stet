@@ -10,7 +10,7 @@ pub spec fn covers(pose: Pose, boxes: [Rect], x: Int, y: Int) -> Bool {
   }
 }
 
-// Checks the arithmetic on edges above against README.md's rule, which is about pixels. The left
+// The arithmetic on edges in contact.stet gives README.md's rule, which is about pixels. The left
 // fighter's pixel `x` is the right one's pixel `distance - 1 - x`.
 pub proof fn a_strike_is_a_shared_pixel(left: Pose, right: Pose, distance: Distance) {
   claim left_strikes(left, right, distance) == any x: Int, y: Int {
