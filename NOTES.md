@@ -12,8 +12,8 @@ None.
 3. Swapping the fighters and mirroring the stage swaps the winner and changes nothing else.
 4. Nobody is struck on a frame on which they're invulnerable, even if it has its own `hurt`.
 5. Every relative start time is in exactly one row, and neighboring rows differ in their outcomes.
-6. Every gap in a move's reach is pointed out, however narrow, and nothing else is called a gap. A
-   gap is a miss with hits both nearer and farther, so a miss at point-blank range isn't one.
+6. Every gap in a move's reach is pointed out, however narrow, and nothing else is called a gap, not
+   even a miss at point-blank range.
 7. A reply is offered as an answer just when it can start with a delay of `--reaction` or more, and
    win outright before frame N of an N-frame move, counting from 0, from a distance in the move's
    reach. A trade, a dodge, a later win and a hit from outside that reach aren't answers. A move is

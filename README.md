@@ -1,32 +1,37 @@
 # Which Strike Lands First
 
-`strike` compares fighting game moves frame by frame. It pairs them at every relative start time,
-and gives the exact starting distances at which each one wins, trades or misses.
+`strike` is a command for designers of fighting games. It plays two moves against each other, frame
+by frame and at every relative start time, and gives the exact starting distances at which each one
+lands first. It also finds the holes in a move's range, the moves that nothing beats, and what a
+move costs when it's blocked or misses.
 
-    stet build
-    cp tmp/main tmp/strike
-    tmp/strike chart examples/karate.json jab axe-kick
-    tmp/strike reach examples/karate.json
-    tmp/strike answers examples/karate.json --against examples/staff.json --reaction 3
-    tmp/strike punish examples/karate.json lunge --against examples/staff.json
+You supply a JSON file for each fighter. For every frame of every move, it has the boxes that
+strike, the boxes that can be struck, how far the fighter travels and whether they're invulnerable.
+It also has the fighter's *stance*, which is the boxes that can be struck while they stand still.
+There are two such files in examples/, and [the format](#writing-a-fighters-file) is given below.
 
-- `chart FILE [MOVE] [REPLY]` draws who wins at each distance and timing, and then lists the exact
-  intervals. Leave out a name to pair all the moves.
-- `reach FILE` shows where each move hits an opponent who stands still, and the gaps in that.
-- `answers FILE` shows which replies beat each move inside its reach, and lists the moves with no
-  answer. A reply starts on the same frame or later, or at least `--reaction FRAMES` later, and has
-  to win before the move is over. A chart shows later wins too. Moves that strike but have no reach,
-  as an anti-air may, are listed as not judged.
-- `punish FILE [MOVE]` shows who is free first when a move is guarded, and which replies hit the
-  attacker before they recover from a guard or a miss. It takes `--reaction` too.
+## Running it
+Build it from the top of the project. The examples below then run as shown.
 
-The fighter faces their own moves, unless `--against FILE` names another fighter. The exit code is 0
-whatever is found, 1 for a mistake in a file, and 2 for a wrong argument or an unreadable file.
+```sh
+stet build
+cp tmp/main tmp/strike
+```
 
-## Reading a chart
-The first command above prints:
+There are four commands: `chart`, `reach`, `answers` and `punish`. In each, the fighter faces an
+opponent with the same moves, unless `--against FILE` names another. A *reply* is a move of the
+opponent's. The exit code is 0 whatever is found, 1 for a mistake in a file, and 2 for a wrong
+argument or an unreadable file.
 
-```text
+### Who lands first
+`chart FILE [MOVE] [REPLY]` is the main job. It draws who wins at each distance and timing, and then
+lists the exact intervals. If you leave out a name, it pairs all the moves.
+
+The fighter is on the left, and the opponent is on the right. Whoever lands a strike first wins.
+It's a *trade* if both land on the same frame, and a *miss* if neither ever lands.
+
+```console
+$ tmp/strike chart examples/karate.json jab axe-kick
 jab (left) against axe-kick (right)
 The delay is how many frames later the right one starts. Distances are in pixels.
 
@@ -56,15 +61,70 @@ The distance is between the two fighters' starting points, and an interval inclu
 At a delay of -10, the kick starts 10 frames before the jab, and they trade from 48 to 73 pixels.
 Each column shows the outcome at its smallest distance, or `*` if it hides a whole interval.
 
-## Reading an answer
-A latest delay isn't a deadline, since starting sooner can lose. `answers examples/karate.json` says
-that the uppercut beats the lunge with a latest delay of `9 (at 105-110)`. At those distances it
-loses with a delay of 0, 1 or 2. The pairing's chart shows which delays work.
+### Where a move hits
+`reach FILE` shows each move's *reach*, which is the starting distances at which it hits an opponent
+who stands still. A *gap* is where it misses, though it hits from both nearer and farther.
 
-## Reading what a move costs
-The last of the four commands at the top prints:
+```console
+$ tmp/strike reach examples/karate.json
+A move's reach is the distances from which it hits an opponent who stands still.
 
-```text
+move      reach         gaps
+jab       0-69          -
+lunge     0-120         -
+sweep     0-94          -
+axe-kick  0-39, 48-104  40-47
+uppercut  0-54          -
+backstep  -             -
+
+Moves with a gap: axe-kick
+```
+
+### What beats a move
+`answers FILE` shows each move's *answers*, which are the replies that beat it in time where
+standing still would have lost. `--reaction FRAMES` says how long the opponent needs before they can
+start a reply, and is 0 if it's left out.
+
+```console
+$ tmp/strike answers examples/karate.json --against examples/staff.json --reaction 3
+An answer starts with a delay of 3 or more, and wins inside the move's reach.
+
+jab: reaches 0-66; NO ANSWER
+
+lunge: reaches 0-117; unanswered at 0-17, 89-101
+  answer       can win at      latest delay
+  butt-strike  18-88, 102-117  5 (at 110-117)
+
+sweep: reaches 0-91; NO ANSWER
+
+axe-kick: reaches 0-36, 51-101; answered at every distance
+  answer       can win at           latest delay
+  thrust       51-101               4 (at 51-55)
+  butt-strike  0-36, 51-56, 98-101  9 (at 98-101)
+
+uppercut: reaches 0-51; NO ANSWER
+
+backstep: never hits an opponent who stands still
+
+Moves with no answer: jab, sweep, uppercut
+```
+
+The last line leaves out the lunge, since it has an answer at some distances. Only its own lines
+show where it has none. A move that strikes but has no reach, such as one that only hits someone in
+the air, is listed as not judged.
+
+A latest delay isn't a deadline, since starting sooner can lose. The butt-strike beats the axe-kick
+at 98-101 with a delay of 9, but loses there with a delay of 3 to 7. The pairing's chart shows which
+delays work, along with any wins that come too late to be answers.
+
+### What a move costs
+`punish FILE [MOVE]` plays a move against an opponent who stands and *guards*, which means that they
+block every strike. A guarded strike can stun them for some frames and push them back, and after
+that they're free to act. A reply *punishes* the move if it then hits the attacker before they
+recover, whether the move was guarded or missed. This command takes `--reaction` too.
+
+```console
+$ tmp/strike punish examples/karate.json lunge --against examples/staff.json
 Advantage is how many frames sooner the attacker is free.
 
 lunge
@@ -81,15 +141,15 @@ No move is safe on guard.
 ```
 
 From 0 to 92 pixels the lunge is guarded, the opponent is free 6 frames before the attacker, and
-the butt-strike wins in that time. A reply starts from where the pushes left the opponent, once
-they're free, and not before frame `--reaction` of the move. A move is safe on guard if it's guarded
-somewhere, and punished nowhere that it's guarded.
+the butt-strike wins in that time. A move is *safe on guard* if it's guarded somewhere, and punished
+nowhere that it's guarded. The opponent never replies between two guarded strikes, so a move with a
+long pause in it can be called safe.
 
-If the attacker is past the opponent on a reply's first frame, the opponent turns around, and the
-whole reply is mirrored. That's how the butt-strike punishes at 0-21, where the lunge ends behind
-them. They have no choice, so turning can also take a punish away. Nobody turns in other commands.
+If the attacker is past the opponent when a reply starts, the opponent turns around. That's how the
+butt-strike punishes at 0-21, where the lunge ends behind them. They have no choice, so turning can
+also take a punish away. Nobody turns in the other commands.
 
-## A fighter's file
+## Writing a fighter's file
 ```json
 {
   "stance": [{"x": -15, "y": 0, "w": 30, "h": 90}],
@@ -103,8 +163,8 @@ them. They have no choice, so turning can also take a punish away. Nobody turns 
 }
 ```
 A box is `w` by `h` pixels, with its back bottom corner at `x` and `y`. These are measured from the
-fighter, forward and up, so the box moves and turns with them. `stance` has the boxes that can be
-struck before and after a move. Everything in a frame is optional:
+fighter, forward and up, so the box moves and turns with them. A fighter is in their stance before
+and after a move. Each entry in `frames` is one frame or several, and all its keys are optional:
 
 | Key | Meaning | If it's left out |
 |-|-|-|
@@ -126,73 +186,46 @@ a chart, `answers` and `punish`. It's no help to a strike that lands a frame lat
 guard.
 
 Pixels are whole numbers, up to a billion either way. A frame's movement comes before its boxes are
-compared. A strike lands if it shares a pixel with a box that can be struck, so edges that only touch
-miss. NOTES.md has the other rules.
+compared. A strike lands if it shares a pixel with a box that can be struck, so edges that only
+touch miss. NOTES.md has the exact rules for answers and punishing, and the other fine points.
 
 ## What's proved
-These hold for all files and distances, and for all delays up to 2^56 frames either way:
+The compiler proves these for every file and distance, and for delays of up to 2^56 frames either
+way. The rules that they speak of are those above and in NOTES.md.
 
-- **Frames.** Once its JSON is decoded, a file is accepted just when no two moves share a name. Each
-  move then has its priority, if any, and just the frames that its entries describe: each entry
-  `repeat` times, moving every time, with its stun and push. A frame has the stance's boxes if
-  `hurt` is left out, and nothing to be struck if `hurt` is `[]` or the frame is `invulnerable`.
-- **Names.** Differing names of ASCII letters and digits are different moves, in a file and on the
-  command line, and are listed without quotes.
-- **Outcomes.** Every distance has exactly one outcome for a pairing and timing. It's that of the
-  earliest frame on which a strike lands, and a miss if none ever does. If both land then, it's a
-  trade unless the priorities give a winner. A strike lands just when it shares a pixel with a box
-  that can be struck.
-- **Priorities** only turn a trade into a win. Every other win and every miss stays. The higher
-  priority wins, or between equals the move that started first. The trade stays if either move has
-  no priority, or if equals start on the same frame. Priorities change no reach or advantage, and a
-  reply that punishes without them still does with them.
-- **Sides.** Swapping the fighters and mirroring the stage swaps the winner, and changes no
-  interval.
-- **Invulnerability.** Neither fighter can be struck on an invulnerable frame.
-- **Rows.** Each delay is in exactly one of a chart's rows, and that row's intervals are right for
-  it. The rows are in order, none is empty, and one only ends where an outcome changes.
-- **Reach.** A reach is just the distances that hit a standing opponent, and its gaps are just the
-  misses that have a hit on both sides.
-- **Answers.** A reply is offered just when it can win outright inside the move's reach before the
-  move is over, starting with a delay of `--reaction` or more. Each is offered once, in the file's
-  order, with just the distances at which it can do that, and the latest delay that works. The rest
-  of the reach is called unanswered.
-- **Costs.** Every starting distance is in exactly one of a move's `punish` rows. They run from 0
-  upward, and a new one begins just where the advantage or the replies change. A row has the
-  advantage of the last guarded strike, and no later strike hits an opponent who then stands still.
-- **Punishing.** A reply is in a row just when it punishes there, turned around just if the attacker
-  is past the opponent on its first frame. None punishes at an advantage of 0 or more. A reply
-  between two guarded strikes doesn't count, so a move with a long pause can be "safe on guard".
-- **Guarding.** A move is guarded at just the distances in its reach.
-- **Stuns and pushes** change no outcome of a pairing, at any distance or timing.
-- **Closing lists.** The last line that `reach` prints names just the moves with a gap. That of
-  `answers` names just the moves that hit a standing opponent and have no answer. That of `punish`
-  names just the shown moves that are safe on guard. The line above the last of `answers` names just
-  the moves that have a striking box but no reach, or is blank if there are none. All keep the
-  file's order.
-- **Commands.** Each uses the fighter, opponent, moves and reaction that its parsed options name.
-- Working out a chart's rows, or a move's answers or costs, always ends, with no panic, given enough
-  memory.
+- **Files.** Once its JSON is decoded, a file is accepted just when no two moves share a name, and
+  each move has just the frames and the priority that it describes. Differing names of ASCII letters
+  and digits are different moves, and are listed without quotes.
+- **Outcomes.** Every distance has exactly one outcome for a pairing and timing, and the earliest
+  contact decides it. Swapping the fighters swaps the winner and changes nothing else. Nobody is
+  struck on an invulnerable frame.
+- **Charts.** Each delay is in exactly one row, and that row's intervals are right for it.
+- **Reaches and answers.** A move's reach, its gaps, its answers and where it's unanswered are just
+  those that the rules give.
+- **Costs.** Every distance is in exactly one of a move's `punish` rows, which has the right
+  advantage and just the replies that punish there. A move is guarded at just the distances in
+  its reach.
+- **Priorities** only turn trades into wins, and change no reach or advantage. **Stuns and pushes**
+  change no outcome of a pairing.
+- **Closing lists.** The lists at the end of `reach`, `answers` and `punish` name just the moves
+  that belong in them.
+- **Commands.** Each uses the files, moves and reaction that its parsed options name. Working out a
+  chart's rows, or a move's answers or costs, always ends without a panic, given enough memory.
 
-### Where the proofs stop
-They start from the decoded JSON and the parsed options. Apart from the closing lists, they end at
-the rows, intervals, answers and costs, before those are turned into text. So these are only tested:
+## What's only tested
+The proofs start from the decoded JSON and the parsed options. Apart from the closing lists, they
+end before the results are turned into text. So these jobs are only tested:
 
-- Decoding a file: its keys, ranges, names and defaults, which entries may have a stun or a push,
-  and that a null priority is refused.
-- Parsing the command line, the error messages and the exit codes.
-- Which other names look the same, and which need quotes in a list, as a move named `1, 2` does, or
-  a reply named with a dash.
-- That stuns and pushes change no byte of what `chart`, `reach` and `answers` print.
-- That files with no priorities have the same charts, reaches and advantages as before there were
-  any.
-- Printing the results: that every pairing and move is shown, and that each heading and table has
-  the right names and numbers in the right places.
-- Drawing a chart. It's only proved that the scale reaches the distance that it's asked to.
+- Decoding a file, with its keys, ranges and defaults.
+- Parsing the command line, and choosing the error messages and exit codes.
+- Deciding which other names look the same, and which need quotes in a list.
+- Drawing the charts and printing the tables, which includes showing every move and pairing, and
+  that stuns and pushes change no byte of what `chart`, `reach` and `answers` print.
 
 The tests run all four commands on small generated files, and compare every line with a model that
 plays the moves pixel by pixel. Scripts run a roster of 100 moves, a move of 3,000 frames and the
-largest numbers. Speed is only tested.
+largest numbers. Speed is only tested too. To run all the checks, use `stet prove --thorough` and
+then `stet test --thorough --scripts`.
 
 Reading a file and laying out the results aren't proved free of panics. Their sums and indexes are
 checked as the program runs. For instance, it would panic if a move traveled more than 2^60 pixels,

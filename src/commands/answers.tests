@@ -48,6 +48,13 @@ test "answers prints what the model finds" (fighter: TinyFile, opponent: TinyFil
   expect printed(strike("answers f.json --reaction {reaction} --against g.json", files)) == expected
 }
 
+test "starting sooner than the latest delay can lose" with scenarios {
+  expect cells(strike("answers karate.json").stdout).has(["uppercut", "0-120", "9 (at 105-110)"])
+  exact = cells(strike("chart karate.json lunge uppercut").stdout).filter(row => row.size == 5)
+  expect exact.filter(row => row[0] is "0" | "1" | "2").map(row => row[1])
+    == ["77-112", "85-120", "0-1, 85-120"]
+}
+
 test "a win by priority is an answer" with scenarios {
   fighter = fighter_json(short_stance, [
     move_json("kick", slow, priority: "2"),

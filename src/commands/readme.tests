@@ -1,22 +1,30 @@
 // Checks the examples in README.md against the program.
-import server/scenarios
-import ../main { strike }
-import ../sample_reports { cells }
+import server/scenarios { CommandResult }
+import ../main { examples, printed, strike }
 
 const readme: Str = embed "../../README.md"
 
-test "the chart in README.md is the one that's printed" with scenarios {
-  expect readme.contains("```text\n{strike("chart karate.json jab axe-kick").stdout}```")
+// Each example's arguments, and the output that's shown below them.
+fn shown_runs() -> List<(Text, Text)> {
+  readme.split_text("```console\n$ tmp/strike ").list()[1..].map(rest => {
+    (arguments, some(output)) = rest.cut_text("```").0.cut('\n') else panic("each has an output")
+    ("{arguments}", "{output}")
+  })
 }
 
-test "the costs in README.md are those that are printed" with scenarios {
-  report = strike("punish karate.json lunge --against staff.json").stdout
-  expect readme.contains("```text\n{report}```")
+test "README.md has an example of each command, and each runs as shown" with scenarios {
+  runs = shown_runs()
+  expect runs.map(run => "{run.0.cut(' ').0}") == ["chart", "reach", "answers", "punish"]
+
+  paths = examples().map(file => "examples/{file.0}")
+  files = List.filled_by(paths.size, at => (paths[at][..], examples()[at].1))
+  for (arguments, output) in runs {
+    expect strike(arguments, files) == CommandResult { stdout: output }
+  }
 }
 
-test "starting sooner than the latest delay can lose, as README.md says" with scenarios {
-  expect cells(strike("answers karate.json").stdout).has(["uppercut", "0-120", "9 (at 105-110)"])
-  exact = cells(strike("chart karate.json lunge uppercut").stdout).filter(row => row.size == 5)
-  expect exact.filter(row => row[0] is "0" | "1" | "2").map(row => row[1])
-    == ["77-112", "85-120", "0-1, 85-120"]
+test "the butt-strike loses to the axe-kick if it starts sooner, as README.md says" with scenarios {
+  chart = printed(strike("chart karate.json axe-kick butt-strike --against staff.json"))
+  left_wins = chart.filter(row => row.size == 5).map(row => (row[0], row[1]))
+  expect left_wins[1..4] == [("3 or less", "57-101"), ("4", "57-101"), ("5 to 7", "0-36, 57-101")]
 }
